@@ -1,0 +1,12 @@
+# Notes
+
+## Open questions
+- Does "the same loop started elsewhere" mean only a rotation of the moves? It's taken to mean conjugacy, which SPEC.md's summary names. So the new start may also be off the loop: `c a b c⁻¹` is the same loop as `b a`. A loop that's run backward is a different one.
+
+## Rules that must always hold
+1. No word that I hold has a move next to its own inverse.
+2. A word times its inverse is empty.
+3. Multiplying, inverting, raising to a power and substituting give what I'd get by writing all the moves out and crossing out each move that's next to its inverse. Nothing else disappears.
+4. A target is accepted exactly when some product of my words and their inverses reduces to it.
+5. A word's root, repeated as often as I'm told, gives the word back, and no word does that in more repeats.
+6. Two words are called the same loop exactly when one is the other started elsewhere.
