@@ -1,0 +1,63 @@
+// Moves, and what it means to cancel them. The package's claims are written in these terms.
+
+part proofs/reduction
+
+pub type Move<S: Key + Copy + Owned> = forward(S) | backward(S)
+
+Move<S: Shown> is Shown {
+  fn text(self) -> Text {
+    match self {
+      :forward(symbol) => "{symbol}"
+      :backward(symbol) => "{symbol}⁻¹"
+    }
+  }
+}
+
+// Returns the move that undoes this one.
+pub fn Move.inverse(self) -> Move<S> {
+  match self {
+    :forward(symbol) => :backward(symbol)
+    :backward(symbol) => :forward(symbol)
+  }
+}
+
+// Says whether this is the inverse of the other move, without copying a symbol.
+pub fn Move.undoes(self, other: Move<S>) -> Bool {
+  claim result == (self == other.inverse())
+
+  match self {
+    :forward(symbol) => other is :backward(undone) and undone == symbol
+    :backward(symbol) => other is :forward(undone) and undone == symbol
+  }
+}
+
+// No move is next to its own inverse.
+pub spec fn is_reduced<S: Key + Copy + Owned>(moves: [Move<S>]) -> Bool {
+  every i in 1..moves.size { moves[i] != moves[i - 1].inverse() }
+}
+
+// What's left once every move that follows its inverse has disappeared along with it.
+pub spec fn reduced<S: Key + Copy + Owned>(moves: [Move<S>]) -> [Move<S>] {
+  claim is_reduced(result)
+
+  last = moves.last() else return []
+  followed_by(reduced(moves[..moves.size - 1]), last)
+}
+
+// The moves with one more at their end, which cancels the last of them if it's that one's inverse.
+pub spec fn followed_by<S: Key + Copy + Owned>(moves: [Move<S>], next: Move<S>) -> [Move<S>] {
+  if moves.size > 0 and next == moves[moves.size - 1].inverse() {
+    moves[..moves.size - 1]
+  } else {
+    moves + [next]
+  }
+}
+
+// The inverse of each move, from the last to the first.
+pub spec fn inverted<S: Key + Copy + Owned>(moves: [Move<S>]) -> [Move<S>] {
+  claim result.size == moves.size
+  claim every i in 0..moves.size { result[i] == moves[moves.size - 1 - i].inverse() }
+
+  last = moves.last() else return []
+  [last.inverse()] + inverted(moves[..moves.size - 1])
+}

@@ -1,0 +1,58 @@
+// Reduced words, and their arithmetic.
+
+import ./reduction { Move, followed_by, is_reduced, reduced }
+
+// A word is kept reduced, so two words are `==` exactly when their moves cancel to the same thing.
+pub type Word<S: Key + Copy + Owned> { pub readonly moves: List<Move<S>> }
+  // No stored word has a move next to its own inverse.
+  claim is_reduced(@moves)
+
+Word is Equal
+
+Word<S: Shown> is Shown {
+  fn text(self) -> Text {
+    if @is_empty() { "ε" } else { @moves.map(move => "{move}").join(" ") }
+  }
+}
+
+pub fn Word.empty() -> Word<S> {
+  claim result.moves.size == 0
+
+  Word { moves: [] }
+}
+
+// Returns the word that has one forward move.
+pub fn Word.single(take symbol: S) -> Word<S> {
+  claim result.moves == [Move<S>.forward(symbol)]
+
+  Word { moves: [:forward(symbol)] }
+}
+
+// Returns what's left of the moves after all cancellation.
+pub fn Word.of(moves: [Move<S>]) -> Word<S> {
+  claim result.moves == reduced(moves)
+
+  var word = Word<S>.empty()
+  for at, move in moves {
+    invariant word.moves == reduced(moves[..at])
+
+    word.push(move)
+  }
+
+  word
+}
+
+pub fn Word.size(self) -> Size { @moves.size }
+
+pub fn Word.is_empty(self) -> Bool { @moves.is_empty() }
+
+// Adds a move at the end, or removes the last move if this one undoes it.
+pub fn Word.push(edit self, take move: Move<S>) {
+  claim @moves == followed_by(old @moves, move)
+
+  if @moves.last() is some(last) and move.undoes(last) {
+    _ = @moves.pop()
+  } else {
+    @moves.push(move)
+  }
+}
