@@ -1,6 +1,6 @@
 // Reduced words, and their arithmetic.
 
-import ./reduction { Move, followed_by, is_reduced, reduced }
+import ./reduction { Move, followed_by, inverted, is_reduced, reduced }
 
 // A word is kept reduced, so two words are `==` exactly when their moves cancel to the same thing.
 pub type Word<S: Key + Copy + Owned> { pub readonly moves: List<Move<S>> }
@@ -55,4 +55,32 @@ pub fn Word.push(edit self, take move: Move<S>) {
   } else {
     @moves.push(move)
   }
+}
+
+// Multiplies in place, in time that depends only on the other word's size.
+pub fn Word.append(edit self, other: Word<S>) {
+  claim @moves == reduced(old @moves + other.moves)
+
+  proof reduction.reduced_stays(@moves)
+  for at, move in other.moves {
+    invariant @moves == reduced(old @moves + other.moves[..at])
+
+    @push(move)
+  }
+}
+
+// Returns this word followed by the other.
+pub fn Word.times(take self, other: Word<S>) -> Word<S> {
+  claim result.moves == reduced(@moves + other.moves)
+
+  var product = self
+  product.append(other)
+  product
+}
+
+// Returns the word that undoes this one.
+pub fn Word.inverse(self) -> Word<S> {
+  claim result.moves == inverted(@moves)
+
+  Word { moves: List.filled_by(@size(), at => @moves[@size() - 1 - at].inverse()) }
 }

@@ -24,3 +24,22 @@ pub fn texts(letters: Str, max_size: Int) -> List<Text> {
 
   all
 }
+
+// Those of the texts in which nothing cancels.
+pub fn words(letters: Str, max_size: Int) -> List<Text> {
+  texts(letters, max_size).filter(text => cancel(text) == text)
+}
+
+pub fn undo(letters: Str) -> Text { letters.bytes.reversed().map(opposite).utf8_lossy() }
+
+// Generated tests draw from these. There are few, so that moves often cancel.
+pub table Letter | text: Str {
+  a              | "a"
+  undo_a         | "A"
+  b              | "b"
+  undo_b         | "B"
+  c              | "c"
+  undo_c         | "C"
+}
+
+pub fn spell(letters: [Letter]) -> Text { letters.map(letter => letter.text).join("") }

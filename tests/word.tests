@@ -1,5 +1,5 @@
 import freegroup { Word }
-import ./model
+import ./model { Letter }
 import ./notation { letters_of, word }
 
 test "a move and its undoing disappear, from the inside out" {
@@ -36,4 +36,22 @@ test "symbols can be records, and words can be keys" {
 test "a word prints its moves" {
   expect "{word("aBB")}" == "a b⁻¹ b⁻¹"
   expect "{word("")}" == "ε"
+}
+
+test "a product cancels where its words meet" {
+  expect word("abc").times(word("CBa")) == word("aa")
+  expect word("a").times(word("b")) != word("b").times(word("a"))
+}
+
+test "a word can be appended to itself" {
+  var path = word("abA")
+  path.append(path)
+  expect path == word("abbA")
+}
+
+test "products and inverses are as by hand" (first: List<Letter>, second: List<Letter>) {
+  (left, right) = (model.spell(first), model.spell(second))
+  expect letters_of(word(left).times(word(right))) == model.cancel(left + right)
+  expect letters_of(word(left).inverse()) == model.cancel(model.undo(left))
+  expect word(left).times(word(left).inverse()).is_empty()
 }

@@ -8,3 +8,92 @@ pub proof fn reduced_stays<S: Key + Copy + Owned>(moves: [Move<S>]) {
 
   if moves.size > 0 { reduced_stays(moves[..moves.size - 1]) }
 }
+
+// Cancelling within each half first makes no difference.
+pub proof fn reduced_join<S: Key + Copy + Owned>(a: [Move<S>], b: [Move<S>]) {
+  claim reduced(a + b) == reduced(reduced(a) + b)
+  claim reduced(a + b) == reduced(a + reduced(b))
+  claim reduced(a + b) == reduced(reduced(a) + reduced(b))
+
+  reduced_left(a, b)
+  reduced_right(a, b)
+  reduced_left(a, reduced(b))
+}
+
+proof fn reduced_step<S: Key + Copy + Owned>(moves: [Move<S>], next: Move<S>) {
+  claim reduced(moves + [next]) == followed_by(reduced(moves), next)
+}
+
+proof fn reduced_left<S: Key + Copy + Owned>(a: [Move<S>], b: [Move<S>]) {
+  claim reduced(a + b) == reduced(reduced(a) + b)
+
+  if b.last() is some(last) {
+    start = b[..b.size - 1]
+    reduced_left(a, start)
+    reduced_step(a + start, last)
+    reduced_step(reduced(a) + start, last)
+  } else {
+    reduced_stays(reduced(a))
+  }
+}
+
+proof fn pair_cancels<S: Key + Copy + Owned>(moves: [Move<S>], move: Move<S>) {
+  require is_reduced(moves)
+  claim followed_by(followed_by(moves, move), move.inverse()) == moves
+}
+
+proof fn reduced_right<S: Key + Copy + Owned>(a: [Move<S>], b: [Move<S>]) {
+  claim reduced(a + b) == reduced(a + reduced(b))
+
+  if b.last() is some(last) {
+    start = b[..b.size - 1]
+    kept = reduced(start)
+    reduced_right(a, start)
+    reduced_step(a + start, last)
+    reduced_step(a + kept, last)
+    if kept.last() is some(top) and last == top.inverse() {
+      rest = kept[..kept.size - 1]
+      reduced_step(a + rest, top)
+      prove a + rest + [top] == a + kept
+      pair_cancels(reduced(a + rest), top)
+    }
+  }
+}
+
+pub proof fn inverted_twice<S: Key + Copy + Owned>(moves: [Move<S>]) {
+  claim inverted(inverted(moves)) == moves
+}
+
+pub proof fn inverted_cancels<S: Key + Copy + Owned>(moves: [Move<S>]) {
+  claim reduced(moves + inverted(moves)).size == 0
+
+  if moves.last() is some(last) {
+    start = moves[..moves.size - 1]
+    inverted_cancels(start)
+    reduced_step(moves, last.inverse())
+    pair_cancels(reduced(start), last)
+    prove moves + inverted(moves) == moves + [last.inverse()] + inverted(start)
+    reduced_left(moves + [last.inverse()], inverted(start))
+    reduced_left(start, inverted(start))
+  }
+}
+
+// Going somewhere and straight back makes no difference, wherever it's done.
+pub proof fn detour_cancels<S: Key + Copy + Owned>(a: [Move<S>], detour: [Move<S>], b: [Move<S>]) {
+  claim reduced(a + detour + inverted(detour) + b) == reduced(a + b)
+  claim reduced(a + inverted(detour) + detour + b) == reduced(a + b)
+
+  inverted_cancels(detour)
+  reduced_middle(a, detour + inverted(detour), b)
+  inverted_twice(detour)
+  inverted_cancels(inverted(detour))
+  reduced_middle(a, inverted(detour) + detour, b)
+}
+
+pub proof fn reduced_middle<S: Key + Copy + Owned>(a: [Move<S>], middle: [Move<S>], b: [Move<S>]) {
+  claim reduced(a + middle + b) == reduced(a + reduced(middle) + b)
+
+  reduced_right(a, middle)
+  reduced_left(a + middle, b)
+  reduced_left(a + reduced(middle), b)
+}

@@ -1,0 +1,47 @@
+// Laws about several calls. This file is only here for its proofs, and users can't import it.
+
+import ./freegroup { Move, Word }
+import ./src/reduction
+
+// A word times its inverse is empty, in either order.
+pub proof fn inverse_undoes(word: Word<Int>) {
+  claim word.times(word.inverse()).is_empty()
+  claim word.inverse().times(word).is_empty()
+
+  reduction.detour_cancels([], word.moves, [])
+}
+
+pub proof fn empty_changes_nothing(word: Word<Int>) {
+  claim word.times(Word.empty()) == word
+  claim Word<Int>.empty().times(word) == word
+
+  reduction.reduced_stays(word.moves)
+}
+
+pub proof fn grouping_is_ignored(a: Word<Int>, b: Word<Int>, c: Word<Int>) {
+  claim a.times(b).times(c) == a.times(b.times(c))
+
+  reduction.reduced_join(a.moves + b.moves, c.moves)
+  reduction.reduced_join(a.moves, b.moves + c.moves)
+}
+
+// A move followed by its undoing disappears, wherever it is.
+pub proof fn pair_disappears(a: [Move<Int>], move: Move<Int>, b: [Move<Int>]) {
+  claim reduction.reduced(a + [move, move.inverse()] + b) == reduction.reduced(a + b)
+
+  reduction.detour_cancels(a, [move], b)
+}
+
+// Nothing else does.
+pub proof fn other_moves_stay(moves: [Move<Int>]) {
+  require every i in 1..moves.size { not moves[i].undoes(moves[i - 1]) }
+  claim Word.of(moves).moves == moves
+
+  reduction.reduced_stays(moves)
+}
+
+// The claims call `Move.inverse`, so this says what it has to be.
+pub proof fn inverse_turns_round(symbol: Int) {
+  claim Move<Int>.forward(symbol).inverse() == :backward(symbol)
+  claim Move<Int>.backward(symbol).inverse() == :forward(symbol)
+}
