@@ -11,3 +11,6 @@ pub type Move<S: Key + Copy + Owned> = reduction.Move<S>
 
 // A sequence of moves, of which none is next to its own inverse.
 pub type Word<S: Key + Copy + Owned> = word.Word<S>
+
+// What `Word.power` fails with if its result would be over the caller's limit.
+pub type TooLong = word.TooLong

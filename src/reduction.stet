@@ -61,3 +61,15 @@ pub spec fn inverted<S: Key + Copy + Owned>(moves: [Move<S>]) -> [Move<S>] {
   last = moves.last() else return []
   [last.inverse()] + inverted(moves[..moves.size - 1])
 }
+
+// The moves written out `count` times.
+pub spec fn repeated<S: Key + Copy + Owned>(moves: [Move<S>], count: Int) -> [Move<S>] {
+  claim result.size == moves.size * max(count, 0)
+
+  if count <= 0 { [] } else { repeated(moves, count - 1) + moves }
+}
+
+// Nothing cancels, even if the last move is followed by the first.
+pub spec fn is_core<S: Key + Copy + Owned>(moves: [Move<S>]) -> Bool {
+  is_reduced(moves) and (moves.size == 0 or moves[0] != moves[moves.size - 1].inverse())
+}

@@ -1,6 +1,8 @@
 // Reduced words, and their arithmetic.
 
-import ./reduction { Move, followed_by, inverted, is_reduced, reduced }
+part powers
+
+import ./reduction { Move, followed_by, inverted, is_reduced, reduced, repeated }
 
 // A word is kept reduced, so two words are `==` exactly when their moves cancel to the same thing.
 pub type Word<S: Key + Copy + Owned> { pub readonly moves: List<Move<S>> }
@@ -83,4 +85,24 @@ pub fn Word.inverse(self) -> Word<S> {
   claim result.moves == inverted(@moves)
 
   Word { moves: List.filled_by(@size(), at => @moves[@size() - 1 - at].inverse()) }
+}
+
+// A word is shaped like a lasso. It goes out along a stem, round a core, and back along the stem.
+// This returns the longest stem and its core, whose ends then don't cancel each other.
+fn Word.lasso(self) -> ([Move<S>], [Move<S>]) {
+  claim @moves == result.0 + result.1 + inverted(result.0)
+  claim reduction.is_core(result.1)
+  claim result.1.is_empty() == @is_empty()
+
+  var start = 0, end = @size()
+  while end - start >= 2 and @moves[end - 1].undoes(@moves[start]) {
+    invariant 0 <= start <= end and start + end == @size() and (start < end or start == 0)
+    invariant every i in 0..start { @moves[@size() - 1 - i] == @moves[i].inverse() }
+
+    start += 1
+    end -= 1
+  }
+
+  prove @moves[end..] == inverted(@moves[..start])
+  (@moves[..start], @moves[start..end])
 }

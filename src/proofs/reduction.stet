@@ -97,3 +97,36 @@ pub proof fn reduced_middle<S: Key + Copy + Owned>(a: [Move<S>], middle: [Move<S
   reduced_left(a + middle, b)
   reduced_left(a + reduced(middle), b)
 }
+
+// However often a lasso is repeated, its stem is only travelled at the start and at the end.
+pub proof fn repeated_lasso<S: Key + Copy + Owned>(stem: [Move<S>], core: [Move<S>], count: Int) {
+  require count >= 1, core.size > 0, is_core(core), is_reduced(stem + core + inverted(stem))
+  claim reduced(repeated(stem + core + inverted(stem), count))
+    == stem + repeated(core, count) + inverted(stem)
+
+  back = inverted(stem)
+  lasso = stem + core + back
+  if count == 1 {
+    prove repeated(core, 1) == core and repeated(lasso, 1) == lasso
+    reduced_stays(lasso)
+  } else {
+    earlier = stem + repeated(core, count - 1)
+    repeated_lasso(stem, core, count - 1)
+    reduced_left(repeated(lasso, count - 1), lasso)
+    prove earlier + back + lasso == earlier + back + stem + (core + back)
+    detour_cancels(earlier, stem, core + back)
+    halves_are_reduced(earlier, back)
+    halves_are_reduced(stem, core + back)
+    prove earlier[earlier.size - 1] == core[core.size - 1]
+    halves_are_reduced(earlier, core + back)
+    reduced_stays(earlier + (core + back))
+  }
+}
+
+// A join is reduced if its halves are, and nothing cancels where they meet.
+pub proof fn halves_are_reduced<S: Key + Copy + Owned>(a: [Move<S>], b: [Move<S>]) {
+  claim is_reduced(a + b)
+    == (is_reduced(a)
+      and is_reduced(b)
+      and (a.size == 0 or b.size == 0 or b[0] != a[a.size - 1].inverse()))
+}
