@@ -45,3 +45,8 @@ pub proof fn inverse_turns_round(symbol: Int) {
   claim Move<Int>.forward(symbol).inverse() == :backward(symbol)
   claim Move<Int>.backward(symbol).inverse() == :forward(symbol)
 }
+
+// A function that takes a closure is only proved if something calls it.
+pub fn replace_symbol(word: Word<Int>, replaced: Int, image: Word<Int>) -> Word<Int> {
+  word.substitute(symbol => if symbol == replaced { image } else { Word.single(symbol) })
+}

@@ -13,6 +13,12 @@ Move<S: Shown> is Shown {
   }
 }
 
+pub fn Move.symbol(self) -> read S {
+  match self {
+    :forward(symbol) | :backward(symbol) => symbol
+  }
+}
+
 // Returns the move that undoes this one.
 pub fn Move.inverse(self) -> Move<S> {
   match self {
@@ -60,6 +66,14 @@ pub spec fn inverted<S: Key + Copy + Owned>(moves: [Move<S>]) -> [Move<S>] {
 
   last = moves.last() else return []
   [last.inverse()] + inverted(moves[..moves.size - 1])
+}
+
+// What a move stands for, if its symbol stands for the image.
+pub spec fn directed<S: Key + Copy + Owned, T: Key + Copy + Owned>(
+  move: Move<S>,
+  image: [Move<T>],
+) -> [Move<T>] {
+  if move is :forward(_) { image } else { inverted(image) }
 }
 
 // The moves written out `count` times.

@@ -2,7 +2,7 @@
 
 part powers
 
-import ./reduction { Move, followed_by, inverted, is_reduced, reduced, repeated }
+import ./reduction { Move, directed, followed_by, inverted, is_reduced, reduced, repeated }
 
 // A word is kept reduced, so two words are `==` exactly when their moves cancel to the same thing.
 pub type Word<S: Key + Copy + Owned> { pub readonly moves: List<Move<S>> }
@@ -85,6 +85,35 @@ pub fn Word.inverse(self) -> Word<S> {
   claim result.moves == inverted(@moves)
 
   Word { moves: List.filled_by(@size(), at => @moves[@size() - 1 - at].inverse()) }
+}
+
+// Replaces each forward move with its symbol's image, and each backward move with the inverse of
+// that. The images may be over other symbols, and nothing is replaced within them.
+pub fn Word.substitute<S, T: Key + Copy + Owned, E>(
+  self,
+  image_of: fn(S) -> Word<T> fails E,
+) -> Word<T> fails E {
+  claim if succeeds {
+    result.moves == reduced(@moves.flat_map(move => directed(move, image_of(move.symbol()).moves)))
+  }
+
+  var word = Word<T>.empty()
+  for at, move in @moves {
+    invariant word.moves
+      == reduced(@moves[..at].flat_map(done => directed(done, image_of(done.symbol()).moves)))
+
+    image = image_of(move.symbol())
+    proof reduction.reduced_join(
+      @moves[..at].flat_map(done => directed(done, image_of(done.symbol()).moves)),
+      directed(move, image.moves),
+    )
+    match move {
+      :forward(_) => word.append(image)
+      :backward(_) => word.append(image.inverse())
+    }
+  }
+
+  word
 }
 
 // A word is shaped like a lasso. It goes out along a stem, round a core, and back along the stem.

@@ -55,3 +55,31 @@ test "products and inverses are as by hand" (first: List<Letter>, second: List<L
   expect letters_of(word(left).inverse()) == model.cancel(model.undo(left))
   expect word(left).times(word(left).inverse()).is_empty()
 }
+
+test "substituting is as by hand" (drawn: List<Letter>, images: [List<Letter>; 3]) {
+  letters = model.spell(drawn)
+  var written_out = ""
+  for letter in letters.bytes {
+    image = model.spell(images[letter.lower_ascii() - 'a'])
+    written_out += if letter is 'a'..='z' { image } else { model.undo(image) }
+  }
+
+  substituted = word(letters).substitute(symbol => word(model.spell(images[Int(symbol) - 'a'])))
+  expect letters_of(substituted) == model.cancel(written_out)
+}
+
+test "symbols are all replaced at once" {
+  swapped = word("aaB").substitute(symbol => word(if symbol == 'a' { "b" } else { "a" }))
+  expect swapped == word("bbA")
+}
+
+data Unknown { symbol: Char }
+
+fn full_name(symbol: Char) -> Word<Text> {
+  if symbol == 'n' { Word<Text>.single("north") } else { fail Unknown { symbol } }
+}
+
+test "a substitution can change the type of symbol, or fail" {
+  expect "{word("NN").substitute(full_name)}" == "north⁻¹ north⁻¹"
+  expect word("nXy").substitute(full_name) fails Unknown { symbol: 'x' }
+}
