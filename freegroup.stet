@@ -4,6 +4,7 @@
 pub module
 
 import ./src/reduction
+import ./src/subgroup
 import ./src/word
 
 // One step, which is `:forward(symbol)` or its undoing, `:backward(symbol)`.
@@ -14,3 +15,6 @@ pub type Word<S: Key + Copy + Owned> = word.Word<S>
 
 // What `Word.power` fails with if its result would be over the caller's limit.
 pub type TooLong = word.TooLong
+
+// All the words that can be built from some given ones and their inverses.
+pub type Subgroup<S: Key + Copy + Owned> = subgroup.Subgroup<S>

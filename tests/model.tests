@@ -43,3 +43,16 @@ pub table Letter | text: Str {
 }
 
 pub fn spell(letters: [Letter]) -> Text { letters.map(letter => letter.text).join("") }
+
+// Multiplies the generators out in every way that never has more than max_size letters left.
+pub fn products(generators: [Text], max_size: Int) -> Set<Text> {
+  factors = generators.flat_map(generator => [generator, undo(generator)])
+  var found = Set<Text>(), waiting: List<Text> = [""]
+  while waiting.pop() is some(product) {
+    if product.size > max_size or found.has(product) { continue }
+    found.add(product)
+    for factor in factors { waiting.push(cancel(product + factor)) }
+  }
+
+  found
+}

@@ -1,0 +1,104 @@
+import freegroup { Subgroup }
+import random
+import ./model { Letter }
+import ./notation { word }
+
+fn subgroup(generators: [Text]) -> Subgroup<Char> {
+  Subgroup.of(generators.map(letters => word(letters)))
+}
+
+test "a target may be shorter than every generator" {
+  expect subgroup(["aaaaa", "aaa"]).has(word("a"))
+  expect subgroup(["ab", "abb"]).has(word("BAba"))
+}
+
+test "a target has to come back to where it started" {
+  evens = subgroup(["aaaaaa", "aaaa"])
+  expect evens.has(word("AA"))
+  expect not evens.has(word("aaa"))
+}
+
+test "a symbol that no generator has can't be built" {
+  expect not subgroup(["a", "b"]).has(word("acb"))
+}
+
+test "a generator can't be started elsewhere" {
+  expect not subgroup(["ab"]).has(word("ba"))
+  expect not subgroup(["abA"]).has(word("b"))
+}
+
+test "with nothing to build from, only the empty word is accepted" {
+  trivial = subgroup(List.filled(each(0, 2), ""))
+  expect trivial.has(word(""))
+  expect not trivial.has(word("a"))
+}
+
+test "every pair of short generators accepts just what multiplying out finds" {
+  generators = model.words("aAbB", 3).filter(letters => letters <= model.undo(letters))
+  targets = model.words("aAbB", 3)
+  for at, first in generators {
+    for second in generators[at..] {
+      built = subgroup([first, second])
+
+      // Some of these targets can only be reached by way of six letters.
+      products = model.products([first, second], 6)
+      for target in targets { expect built.has(word(target)) == products.has(target) }
+    }
+  }
+}
+
+type Pick = Int where 0 <= it < 3
+
+test "every product is accepted" (drawn: [List<Letter>; 3], factors: List<(Pick, Bool)>) {
+  generators = drawn.map(letters => model.spell(letters))
+  var product = ""
+  for (pick, is_undone) in factors {
+    product += if is_undone { model.undo(generators[pick]) } else { generators[pick] }
+  }
+
+  expect subgroup(generators).has(word(product))
+}
+
+// Each of a, b and c shuffles some cups. This is where the letters take a ball from the first cup.
+fn cup_after(shuffles: [List<Int>], letters: Str) -> Int {
+  var cup = 0
+  for letter in letters.bytes {
+    shuffle = shuffles[letter.lower_ascii() - 'a']
+    cup = if letter is 'a'..='z' {
+      shuffle[cup]
+    } else {
+      shuffle.find(cup) else panic("a lost cup")
+    }
+  }
+
+  cup
+}
+
+// By Schreier's lemma, these generate exactly the words that bring the ball back to the first cup.
+fn round_trips(shuffles: [List<Int>]) -> List<Text> {
+  var routes = Map<Int, Text>(), waiting: List<Text> = [""], trips = List<Text>()
+  while waiting.pop() is some(route) {
+    cup = cup_after(shuffles, route)
+    if routes.get(cup) is some(known) {
+      trips.push(route + model.undo(known))
+    } else {
+      routes[cup] = route
+      for letter in ["a", "b", "c"] { waiting.push(route + letter) }
+    }
+  }
+
+  trips
+}
+
+test "a long target is judged as a shell game judges it" (seed: u64, drawn: List<Letter>) {
+  var rng = random.new(seed)
+  var shuffles = List.filled(3, List.filled_by(1 + rng.below(5), cup => Int(cup)))
+  for edit shuffle in shuffles { rng.shuffle(edit shuffle) }
+
+  // Multiplying one generator by another leaves the subgroup as it was, with more to fold.
+  var generators = round_trips(shuffles)
+  for at in 1..generators.size { generators[at] += generators[rng.below(at)] }
+
+  target = model.spell(drawn)
+  expect subgroup(generators).has(word(target)) == (cup_after(shuffles, target) == 0)
+}
