@@ -1,32 +1,109 @@
 // Decides which words can be built from some given ones.
 
+part proofs/walks
+
 import ./flower { Flower, center }
-import ./folding
-import ./reduction { Move }
+import ./folding { Edge }
+import ./products { Product, can_build }
+import ./reduction { Move, inverted, reduced }
 import ./word { Word }
 
 // Where each move leads from each vertex of a folded graph.
 type Steps<S: Key + Copy + Owned> = Map<(Size, Move<S>), Size>
 
 // All the products of some words, its generators, and their inverses.
-pub type Subgroup<S: Key + Copy + Owned> { steps: Steps<S> }
+pub type Subgroup<S: Key + Copy + Owned> {
+  steps: Steps<S>,
+  pub readonly generators: ProofOnly<List<Word<S>>>,
+}
+  claim is_reversible(@steps)
+  claim every generator in @generators { walk(@steps, center, generator.moves) == center }
 
 // Folds the generators into a graph, which can then be asked about any number of targets. For n
 // moves in all, that takes O(n log n) steps.
 pub fn Subgroup.of(generators: [Word<S>]) -> Subgroup<S> {
+  claim result.generators == generators
+
   var petals = Flower<S>.new()
-  for generator in generators { petals.add_petal(generator.moves) }
+  for at, generator in generators {
+    invariant every done in generators[..at] { flower.leads_to(petals.edges, done.moves, center) }
+
+    spec before = petals.edges
+    petals.add_petal(generator.moves)
+    prove every done in generators[..at] { flower.leads_to(petals.edges, done.moves, center) } by {
+      flower.still_leads_to(before, petals.edges, done.moves, center)
+    }
+  }
+
   groups = folding.fold(petals.vertex_count, petals.edges)
+  steps = steps_between(groups, petals.edges)
+  prove every generator in generators { walk(steps, center, generator.moves) == center } by {
+    path_survives(steps, groups, petals.edges, generator.moves, center)
+  }
+
+  Subgroup { steps, generators: proof_only(generators) }
+}
+
+fn steps_between<S: Key + Copy + Owned>(groups: [Size], edges: [Edge<Move<S>>]) -> Steps<S> {
+  proved require folding.is_folded(edges, groups)
+  claim are_steps_between(result, groups, edges)
 
   var steps = Steps<S>()
-  for edge in petals.edges { steps[(groups[edge.from], edge.label)] = groups[edge.to] }
-  Subgroup { steps }
+  for at, edge in edges {
+    invariant are_steps_between(steps, groups, edges[..at])
+
+    steps[(groups[edge.from], edge.label)] = groups[edge.to]
+  }
+
+  steps
 }
 
 // Says whether some product of the generators and their inverses reduces to the target. Each may be
 // used any number of times, in any order. It takes one lookup for each of the target's moves.
 pub fn Subgroup.has(self, target: Word<S>) -> Bool {
+  claim if can_build(@generators, target.moves) { result }
+
+  proof built_words_return(@steps, @generators, target.moves)
+  @end_of(target.moves) == center
+}
+
+fn Subgroup.end_of(self, moves: [Move<S>]) -> Size? {
+  claim result == walk(@steps, center, moves)
+
   var vertex = center
-  for move in target.moves { vertex = @steps.get((vertex, move)) else return false }
-  vertex == center
+  for at, move in moves {
+    invariant walk(@steps, vertex, moves[at..]) == walk(@steps, center, moves)
+
+    vertex = try @steps.get((vertex, move))
+  }
+
+  vertex
+}
+
+// Where the moves lead from a vertex, or none if they leave the graph.
+spec fn walk<S: Key + Copy + Owned>(steps: Steps<S>, from: Size, moves: [Move<S>]) -> Size? {
+  first = moves.first() else return from
+  walk(steps, try steps.get((from, first)), moves[1..])
+}
+
+// Every step is undone by the inverse move.
+spec fn is_reversible<S: Key + Copy + Owned>(steps: Steps<S>) -> Bool {
+  every start, to in steps { steps.get((to, start.1.inverse())) == start.0 }
+}
+
+// The steps are just the edges, with each vertex replaced by its group.
+spec fn are_steps_between<S: Key + Copy + Owned>(
+  steps: Steps<S>,
+  groups: [Size],
+  edges: [Edge<Move<S>>],
+) -> Bool {
+  folding.is_graph(groups.size, edges)
+    and (every edge in edges {
+      steps.get((groups[edge.from], edge.label)) == groups[edge.to]
+    })
+    and every start, to in steps {
+      any edge in edges {
+        start == (groups[edge.from], edge.label) and to == groups[edge.to]
+      }
+    }
 }

@@ -1,0 +1,26 @@
+// What it means for a word to be built from others. This module is only for claims, and knows
+// nothing of graphs.
+
+import ./reduction { Move, inverted, reduced }
+import ./word { Word }
+
+// Some words written one after another. There may be any number of them.
+pub spec data Product<S: Key + Copy + Owned> { factors: List<List<Move<S>>> }
+
+pub spec fn Product.written_out(self) -> [Move<S>] { @factors.flat_map(factor => factor) }
+
+// Every factor is a generator or the inverse of one.
+pub spec fn Product.is_over(self, generators: [Word<S>]) -> Bool {
+  every factor in @factors {
+    any generator in generators {
+      factor == generator.moves or factor == inverted(generator.moves)
+    }
+  }
+}
+
+// Some product of the generators and their inverses reduces to the target.
+pub spec fn can_build<S: Key + Copy + Owned>(generators: [Word<S>], target: [Move<S>]) -> Bool {
+  any product: Product<S> {
+    product.is_over(generators) and reduced(product.written_out()) == target
+  }
+}
