@@ -1,6 +1,7 @@
 // Laws about several calls. This file is only here for its proofs, and users can't import it.
 
-import ./freegroup { Move, Word }
+import ./freegroup { Move, Subgroup, Word }
+import ./src/products
 import ./src/reduction
 
 // A word times its inverse is empty, in either order.
@@ -49,4 +50,12 @@ pub proof fn inverse_turns_round(symbol: Int) {
 // A function that takes a closure is only proved if something calls it.
 pub fn replace_symbol(word: Word<Int>, replaced: Int, image: Word<Int>) -> Word<Int> {
   word.substitute(symbol => if symbol == replaced { image } else { Word.single(symbol) })
+}
+
+// A target is accepted exactly when some product of the given words and their inverses reduces to
+// it.
+pub proof fn accepts_just_the_products(given: [Word<Int>], target: Word<Int>) {
+  claim if Subgroup.of(given) returns built {
+    built.has(target) == products.can_build(given, target.moves)
+  }
 }

@@ -4,20 +4,52 @@
 part proofs/flower
 
 import ./folding { Edge }
+import ./products { routes_meet }
 import ./reduction { Move }
+import ./word { Word }
 
 pub const center: Size = 0
 
 pub type Flower<S: Key + Copy + Owned> {
   pub readonly vertex_count: Size,
   pub readonly edges: List<Edge<Move<S>>>,
+  // The moves that lead from the center to each vertex, along its petal.
+  pub readonly routes: ProofOnly<List<List<Move<S>>>>,
+  generators: ProofOnly<List<Word<S>>>,
 }
   claim center < @vertex_count and folding.is_graph(@vertex_count, @edges)
   claim is_two_way(@edges)
+  claim @routes.size == @vertex_count and follows_routes(@edges, @generators, @routes)
 
-pub fn Flower.new() -> Flower<S> { Flower { vertex_count: 1, edges: [] } }
+pub fn Flower.of(generators: [Word<S>]) -> Flower<S> {
+  claim every generator in generators { leads_to(result.edges, generator.moves, center) }
+  claim follows_routes(result.edges, generators, result.routes)
 
-pub fn Flower.add_petal(edit self, moves: [Move<S>]) {
+  var flower = Flower<S> {
+    vertex_count: 1,
+    edges: [],
+    routes: proof_only([[]]),
+    generators: proof_only(generators),
+  }
+
+  for at, generator in generators {
+    invariant flower.generators == generators
+    invariant every done in generators[..at] { leads_to(flower.edges, done.moves, center) }
+
+    proof products.generator_meets_start(generators, generator)
+    spec before = flower.edges
+    flower.add_petal(generator.moves)
+    prove every done in generators[..at] { leads_to(flower.edges, done.moves, center) } by {
+      still_leads_to(before, flower.edges, done.moves, center)
+    }
+  }
+
+  flower
+}
+
+fn Flower.add_petal(edit self, moves: [Move<S>]) {
+  proved require routes_meet(@generators, moves, [])
+  claim @generators == old @generators
   claim leads_to(@edges, moves, center)
   claim every edge in old @edges { @edges.has(edge) }
 
@@ -25,6 +57,7 @@ pub fn Flower.add_petal(edit self, moves: [Move<S>]) {
   var tip = center
   for at, move in moves[..moves.size - 1] {
     invariant tip < @vertex_count and leads_to(@edges, moves[..at], tip)
+    invariant @routes[tip] == moves[..at] and @generators == old @generators
     invariant every edge in old @edges { @edges.has(edge) }
 
     spec before = @edges
@@ -42,10 +75,13 @@ pub fn Flower.add_petal(edit self, moves: [Move<S>]) {
 fn Flower.grow(edit self, from: Size, move: Move<S>) -> Size {
   proved require from < @vertex_count
   claim result < @vertex_count and @edges.has(Edge { from, label: move, to: result })
+  claim @routes[result] == (old @routes)[from] + [move] and @generators == old @generators
   claim every edge in old @edges { @edges.has(edge) }
 
   to = @vertex_count
   @vertex_count += 1
+  @routes = proof_only(@routes + [@routes[from] + [move]])
+  proof products.route_meets_itself(@generators, @routes[to])
   @link(from, move, to)
   to
 }
@@ -53,7 +89,9 @@ fn Flower.grow(edit self, from: Size, move: Move<S>) -> Size {
 // An edge can also be followed backward, by the inverse move.
 fn Flower.link(edit self, from: Size, move: Move<S>, to: Size) {
   proved require from < @vertex_count and to < @vertex_count
+  proved require routes_meet(@generators, @routes[from] + [move], @routes[to])
 
+  proof products.step_back_meets(@generators, @routes[from], move, @routes[to])
   @edges.push(Edge { from, label: move, to })
   @edges.push(Edge { from: to, label: move.inverse(), to: from })
 }
@@ -74,4 +112,18 @@ pub spec fn leads_to<S: Key + Copy + Owned>(
   any edge in edges {
     edge.to == vertex and edge.label == last and leads_to(edges, moves[..moves.size - 1], edge.from)
   }
+}
+
+// Going out to an edge, across it and back to the center always makes a word that can be built.
+pub spec fn follows_routes<S: Key + Copy + Owned>(
+  edges: [Edge<Move<S>>],
+  generators: [Word<S>],
+  routes: [List<Move<S>>],
+) -> Bool {
+  center < routes.size
+    and routes[center].size == 0
+    and folding.is_graph(routes.size, edges)
+    and every edge in edges {
+      routes_meet(generators, routes[edge.from] + [edge.label], routes[edge.to])
+    }
 }

@@ -1,6 +1,8 @@
 // What it means for a word to be built from others. This module is only for claims, and knows
 // nothing of graphs.
 
+part proofs/products
+
 import ./reduction { Move, inverted, reduced }
 import ./word { Word }
 
@@ -23,4 +25,16 @@ pub spec fn can_build<S: Key + Copy + Owned>(generators: [Word<S>], target: [Mov
   any product: Product<S> {
     product.is_over(generators) and reduced(product.written_out()) == target
   }
+}
+
+// Going out along one route and back along the other makes a word that can be built. In other
+// words, they're in the same coset.
+pub spec fn routes_meet<S: Key + Copy + Owned>(
+  generators: [Word<S>],
+  out: [Move<S>],
+  back: [Move<S>],
+) -> Bool {
+  opaque
+
+  can_build(generators, reduced(out + inverted(back)))
 }

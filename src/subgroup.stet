@@ -1,10 +1,10 @@
 // Decides which words can be built from some given ones.
 
-part proofs/walks
+part proofs/walks, proofs/cosets
 
 import ./flower { Flower, center }
 import ./folding { Edge }
-import ./products { Product, can_build }
+import ./products { Product, can_build, routes_meet }
 import ./reduction { Move, inverted, reduced }
 import ./word { Word }
 
@@ -15,8 +15,9 @@ type Steps<S: Key + Copy + Owned> = Map<(Size, Move<S>), Size>
 pub type Subgroup<S: Key + Copy + Owned> {
   steps: Steps<S>,
   pub readonly generators: ProofOnly<List<Word<S>>>,
+  routes: ProofOnly<List<List<Move<S>>>>,
 }
-  claim is_reversible(@steps)
+  claim is_reversible(@steps) and follows_routes(@steps, @generators, @routes)
   claim every generator in @generators { walk(@steps, center, generator.moves) == center }
 
 // Folds the generators into a graph, which can then be asked about any number of targets. For n
@@ -24,24 +25,19 @@ pub type Subgroup<S: Key + Copy + Owned> {
 pub fn Subgroup.of(generators: [Word<S>]) -> Subgroup<S> {
   claim result.generators == generators
 
-  var petals = Flower<S>.new()
-  for at, generator in generators {
-    invariant every done in generators[..at] { flower.leads_to(petals.edges, done.moves, center) }
-
-    spec before = petals.edges
-    petals.add_petal(generator.moves)
-    prove every done in generators[..at] { flower.leads_to(petals.edges, done.moves, center) } by {
-      flower.still_leads_to(before, petals.edges, done.moves, center)
-    }
-  }
-
+  petals = Flower.of(generators)
   groups = folding.fold(petals.vertex_count, petals.edges)
   steps = steps_between(groups, petals.edges)
   prove every generator in generators { walk(steps, center, generator.moves) == center } by {
     path_survives(steps, groups, petals.edges, generator.moves, center)
   }
 
-  Subgroup { steps, generators: proof_only(generators) }
+  spec cosets = coset_numbers(generators, petals.routes)
+  proof cosets_are_folded(generators, petals.routes, petals.edges)
+  prove every vertex, group in groups { cosets[vertex] == cosets[group] }
+  proof folding_keeps_routes(steps, groups, petals.edges, generators, petals.routes)
+
+  Subgroup { steps, generators: proof_only(generators), routes: petals.routes }
 }
 
 fn steps_between<S: Key + Copy + Owned>(groups: [Size], edges: [Edge<Move<S>>]) -> Steps<S> {
@@ -61,8 +57,9 @@ fn steps_between<S: Key + Copy + Owned>(groups: [Size], edges: [Edge<Move<S>>]) 
 // Says whether some product of the generators and their inverses reduces to the target. Each may be
 // used any number of times, in any order. It takes one lookup for each of the target's moves.
 pub fn Subgroup.has(self, target: Word<S>) -> Bool {
-  claim if can_build(@generators, target.moves) { result }
+  claim result == can_build(@generators, target.moves)
 
+  proof returning_words_are_built(@steps, @generators, @routes, target.moves)
   proof built_words_return(@steps, @generators, target.moves)
   @end_of(target.moves) == center
 }
@@ -106,4 +103,17 @@ spec fn are_steps_between<S: Key + Copy + Owned>(
         start == (groups[edge.from], edge.label) and to == groups[edge.to]
       }
     }
+}
+
+// Each step agrees with the routes to its two ends.
+spec fn follows_routes<S: Key + Copy + Owned>(
+  steps: Steps<S>,
+  generators: [Word<S>],
+  routes: [List<Move<S>>],
+) -> Bool {
+  center < routes.size and routes[center].size == 0 and every start, to in steps {
+    start.0 < routes.size
+      and to < routes.size
+      and routes_meet(generators, routes[start.0] + [start.1], routes[to])
+  }
 }

@@ -130,3 +130,16 @@ pub proof fn halves_are_reduced<S: Key + Copy + Owned>(a: [Move<S>], b: [Move<S>
       and is_reduced(b)
       and (a.size == 0 or b.size == 0 or b[0] != a[a.size - 1].inverse()))
 }
+
+pub proof fn inverted_join<S: Key + Copy + Owned>(a: [Move<S>], b: [Move<S>]) {
+  claim inverted(a + b) == inverted(b) + inverted(a)
+}
+
+pub proof fn inverted_reduced<S: Key + Copy + Owned>(moves: [Move<S>]) {
+  claim reduced(inverted(moves)) == reduced(inverted(reduced(moves)))
+
+  kept = reduced(moves)
+  detour_cancels(inverted(moves), kept, [])
+  reduced_middle(inverted(moves), moves, inverted(kept))
+  detour_cancels([], moves, inverted(kept))
+}

@@ -1,0 +1,139 @@
+// The words that can be built are a group, so `routes_meet` is an equivalence.
+
+part of products
+
+proof fn builds<S: Key + Copy + Owned>(generators: [Word<S>], product: Product<S>) {
+  require product.is_over(generators)
+  claim can_build(generators, reduced(product.written_out()))
+}
+
+proof fn can_build_join<S: Key + Copy + Owned>(generators: [Word<S>], a: [Move<S>], b: [Move<S>]) {
+  require can_build(generators, reduced(a)), can_build(generators, reduced(b))
+  claim can_build(generators, reduced(a + b))
+
+  reduction.reduced_join(a, b)
+  prove every first: Product<S> {
+    every second: Product<S> {
+      if first.is_over(generators) and second.is_over(generators) {
+        can_build(generators, reduced(reduced(first.written_out()) + reduced(second.written_out())))
+      }
+    }
+  } by {
+    builds(generators, Product { factors: first.factors + second.factors })
+    reduction.reduced_join(first.written_out(), second.written_out())
+  }
+}
+
+// The inverse of each factor, from the last to the first.
+spec fn Product.inverse(self) -> Product<S> {
+  decreases @factors.size
+
+  last = @factors.last() else return self
+  Product {
+    factors: [inverted(last)]
+      + Product { factors: @factors[..@factors.size - 1] }.inverse().factors,
+  }
+}
+
+proof fn inverse_is_product<S: Key + Copy + Owned>(generators: [Word<S>], product: Product<S>) {
+  require product.is_over(generators)
+  decreases product.factors.size
+  claim product.inverse().is_over(generators)
+  claim product.inverse().written_out() == inverted(product.written_out())
+
+  if product.factors.last() is some(last) {
+    start = Product { factors: product.factors[..product.factors.size - 1] }
+    inverse_is_product(generators, start)
+    reduction.inverted_join(start.written_out(), last)
+    prove every generator in generators {
+      inverted(inverted(generator.moves)) == generator.moves
+    } by {
+      reduction.inverted_twice(generator.moves)
+    }
+  }
+}
+
+proof fn can_build_inverse<S: Key + Copy + Owned>(generators: [Word<S>], moves: [Move<S>]) {
+  require can_build(generators, reduced(moves))
+  claim can_build(generators, reduced(inverted(moves)))
+
+  reduction.inverted_reduced(moves)
+  prove every product: Product<S> {
+    if product.is_over(generators) {
+      can_build(generators, reduced(inverted(reduced(product.written_out()))))
+    }
+  } by {
+    inverse_is_product(generators, product)
+    builds(generators, product.inverse())
+    reduction.inverted_reduced(product.written_out())
+  }
+}
+
+pub proof fn generator_meets_start<S: Key + Copy + Owned>(
+  generators: [Word<S>],
+  generator: Word<S>,
+) {
+  require generators.has(generator)
+  claim routes_meet(generators, generator.moves, [])
+
+  builds(generators, Product { factors: [generator.moves] })
+}
+
+pub proof fn route_meets_itself<S: Key + Copy + Owned>(generators: [Word<S>], route: [Move<S>]) {
+  claim routes_meet(generators, route, route)
+
+  reduction.inverted_cancels(route)
+  builds(generators, Product<S> { factors: [] })
+}
+
+pub proof fn meeting_is_mutual<S: Key + Copy + Owned>(
+  generators: [Word<S>],
+  a: [Move<S>],
+  b: [Move<S>],
+) {
+  require routes_meet(generators, a, b)
+  claim routes_meet(generators, b, a)
+
+  can_build_inverse(generators, a + inverted(b))
+  reduction.inverted_join(a, inverted(b))
+  reduction.inverted_twice(b)
+}
+
+pub proof fn meetings_chain<S: Key + Copy + Owned>(
+  generators: [Word<S>],
+  a: [Move<S>],
+  b: [Move<S>],
+  c: [Move<S>],
+) {
+  require routes_meet(generators, a, b), routes_meet(generators, b, c)
+  claim routes_meet(generators, a, c)
+
+  can_build_join(generators, a + inverted(b), b + inverted(c))
+  reduction.detour_cancels(a, b, inverted(c))
+}
+
+pub proof fn same_step_meets<S: Key + Copy + Owned>(
+  generators: [Word<S>],
+  a: [Move<S>],
+  b: [Move<S>],
+  move: Move<S>,
+) {
+  require routes_meet(generators, a, b)
+  claim routes_meet(generators, a + [move], b + [move])
+
+  reduction.inverted_join(b, [move])
+  reduction.detour_cancels(a, [move], inverted(b))
+}
+
+pub proof fn step_back_meets<S: Key + Copy + Owned>(
+  generators: [Word<S>],
+  from: [Move<S>],
+  move: Move<S>,
+  to: [Move<S>],
+) {
+  require routes_meet(generators, from + [move], to)
+  claim routes_meet(generators, to + [move.inverse()], from)
+
+  meeting_is_mutual(generators, from + [move], to)
+  prove to + inverted(from + [move]) == to + [move.inverse()] + inverted(from)
+}
