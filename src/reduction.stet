@@ -87,3 +87,17 @@ pub spec fn repeated<S: Key + Copy + Owned>(moves: [Move<S>], count: Int) -> [Mo
 pub spec fn is_core<S: Key + Copy + Owned>(moves: [Move<S>]) -> Bool {
   is_reduced(moves) and (moves.size == 0 or moves[0] != moves[moves.size - 1].inverse())
 }
+
+// What's left once the two ends have cancelled each other as far as they can.
+pub spec fn core_of<S: Key + Copy + Owned>(moves: [Move<S>]) -> [Move<S>] {
+  if moves.size >= 2 and moves[0] == moves[moves.size - 1].inverse() {
+    core_of(moves[1..moves.size - 1])
+  } else {
+    moves
+  }
+}
+
+// What's left of following the path, making the moves and undoing the path.
+pub spec fn conjugated<S: Key + Copy + Owned>(moves: [Move<S>], path: [Move<S>]) -> [Move<S>] {
+  reduced(path + moves + inverted(path))
+}

@@ -1,8 +1,11 @@
 // Reduced words, and their arithmetic.
 
-part powers
+part conjugacy, powers, proofs/conjugacy
 
-import ./reduction { Move, directed, followed_by, inverted, is_reduced, reduced, repeated }
+import ./reduction {
+  Move, conjugated, core_of, directed, followed_by, inverted, is_reduced, reduced, repeated,
+}
+import ./rotation { rotated }
 
 // A word is kept reduced, so two words are `==` exactly when their moves cancel to the same thing.
 pub type Word<S: Key + Copy + Owned> { pub readonly moves: List<Move<S>> }
@@ -120,7 +123,7 @@ pub fn Word.substitute<S, T: Key + Copy + Owned, E>(
 // This returns the longest stem and its core, whose ends then don't cancel each other.
 fn Word.lasso(self) -> ([Move<S>], [Move<S>]) {
   claim @moves == result.0 + result.1 + inverted(result.0)
-  claim reduction.is_core(result.1)
+  claim reduction.is_core(result.1) and result.1 == core_of(@moves)
   claim result.1.is_empty() == @is_empty()
 
   var start = 0, end = @size()
@@ -133,5 +136,6 @@ fn Word.lasso(self) -> ([Move<S>], [Move<S>]) {
   }
 
   prove @moves[end..] == inverted(@moves[..start])
+  proof reduction.core_of_lasso(@moves[..start], @moves[start..end])
   (@moves[..start], @moves[start..end])
 }

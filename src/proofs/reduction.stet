@@ -143,3 +143,14 @@ pub proof fn inverted_reduced<S: Key + Copy + Owned>(moves: [Move<S>]) {
   reduced_middle(inverted(moves), moves, inverted(kept))
   detour_cancels([], moves, inverted(kept))
 }
+
+pub proof fn core_of_lasso<S: Key + Copy + Owned>(stem: [Move<S>], core: [Move<S>]) {
+  require is_core(core)
+  claim core_of(stem + core + inverted(stem)) == core
+
+  if stem.size > 0 {
+    lasso = stem + core + inverted(stem)
+    core_of_lasso(stem[1..], core)
+    prove lasso[1..lasso.size - 1] == stem[1..] + core + inverted(stem[1..])
+  }
+}

@@ -1,0 +1,43 @@
+// Words that are the same loop, started elsewhere.
+
+part of word
+
+// Returns path · self · path⁻¹. That's this loop from a new start, where the path leads from the
+// new start to the old one.
+pub fn Word.conjugated_by(self, path: Word<S>) -> Word<S> {
+  claim result.moves == conjugated(@moves, path.moves)
+
+  proof reduction.reduced_join(path.moves + @moves, inverted(path.moves))
+  path.times(self).times(path.inverse())
+}
+
+// Says whether the other word is the same loop started elsewhere, in linear time.
+pub fn Word.is_conjugate_to(self, other: Word<S>) -> Bool {
+  claim result == any path: Word<S> { conjugated(@moves, path.moves) == other.moves }
+
+  @conjugator_to(other) is not none
+}
+
+// Returns a path for which `conjugated_by(path)` is the other word. It may not be the shortest.
+pub fn Word.conjugator_to(self, other: Word<S>) -> Word<S>? {
+  claim if result is some(path) { conjugated(@moves, path.moves) == other.moves }
+  claim if result is none {
+    every path: Word<S> { conjugated(@moves, path.moves) != other.moves }
+  }
+
+  (stem, core) = @lasso()
+  (other_stem, other_core) = other.lasso()
+  prove every path: Word<S> { is_rotation(core, core_of(conjugated(@moves, path.moves))) } by {
+    conjugating_rotates_core(@moves, path.moves)
+  }
+
+  shift = try rotation.find_shift(core, other_core)
+
+  // Each word has a way from its start to the place where the other's core begins.
+  way = Word { moves: @moves[..stem.size + shift] }
+  other_way = Word { moves: other_stem }
+  prove way.moves == stem + core[..shift]
+  proof lassos_are_conjugate(stem, core[..shift], core[shift..], other_stem)
+  proof reduction.reduced_stays(other.moves)
+  other_way.times(way.inverse())
+}
