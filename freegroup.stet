@@ -16,5 +16,8 @@ pub type Word<S: Key + Copy + Owned> = word.Word<S>
 // What `Word.power` fails with if its result would be over the caller's limit.
 pub type TooLong = word.TooLong
 
+// What `Word.root` returns: a `base`, and the `exponent` that it's raised to.
+pub type Root<S: Key + Copy + Owned> = word.Root<S>
+
 // All the words that can be built from some given ones and their inverses.
 pub type Subgroup<S: Key + Copy + Owned> = subgroup.Subgroup<S>

@@ -1,6 +1,6 @@
 // Reduced words, and their arithmetic.
 
-part conjugacy, powers, proofs/conjugacy
+part conjugacy, powers, roots, proofs/conjugacy, proofs/roots
 
 import ./reduction {
   Move, conjugated, core_of, directed, followed_by, inverted, is_reduced, reduced, repeated,
