@@ -1,0 +1,66 @@
+// Runs each call on words of about a million moves, in shapes that would take a quadratic method
+// hours, and prints how long each group of calls took.
+
+import freegroup { Subgroup, Word }
+import random
+
+const size = 1_000_000
+
+fn symbol(number: Int) -> Word<Int> { Word.single(number) }
+
+fn random_word(edit rng: random.Rng, count: Size) -> Word<Int> {
+  var word = Word<Int>.empty()
+  while word.size() < count {
+    word.push(if rng.below(2) == 0 { :forward(rng.below(3)) } else { :backward(rng.below(3)) })
+  }
+
+  word
+}
+
+fn cancels_and_substitutes() -> Bool {
+  var rng = random.new(1)
+  word = random_word(edit rng, size)
+  moved = word.substitute(number => symbol(number).conjugated_by(symbol(9)))
+  word.times(word.inverse()).is_empty() and moved == word.conjugated_by(symbol(9))
+}
+
+fn tells_near_repeats_apart() -> Bool {
+  run = symbol(0).power(size / 2)
+  almost = run.times(run).times(symbol(1))
+  almost.root()?.exponent == 1
+    and run.conjugated_by(symbol(1).power(size / 4)).root()?.exponent == size / 2
+    and almost.is_conjugate_to(run.times(symbol(1)).times(run))
+    and not almost.is_conjugate_to(run.times(symbol(2)).times(run))
+}
+
+fn folds_to_one_vertex() -> Bool {
+  Subgroup.of([symbol(0).power(size / 2), symbol(0).power(size / 2 + 1)]).has(symbol(0))
+}
+
+fn folds_hardly_at_all() -> Bool {
+  var rng = random.new(2)
+  first = random_word(edit rng, size / 2)
+  second = random_word(edit rng, size / 2)
+  built = Subgroup.of([first, second])
+  built.has(second.times(first.inverse())) and not built.has(first.times(symbol(0)))
+}
+
+// One vertex takes in all the others, one at a time, and ends with an edge for every symbol.
+fn folds_many_symbols() -> Bool {
+  built = Subgroup.of(List.filled_by(size / 2, at => symbol(at).times(symbol(at + 1).inverse())))
+  built.has(symbol(0).times(symbol(size / 2).inverse())) and not built.has(symbol(0))
+}
+
+fn time_case<E>(name: Str, is_right: fn() -> Bool fails E) {
+  start = Clock.monotonic()
+  if not is_right() { panic("a wrong answer in: {name}") }
+  Console.print("{name}: {(Clock.monotonic() - start).ms()} ms")
+}
+
+fn main() {
+  time_case("cancelling and substituting", cancels_and_substitutes)
+  time_case("roots and conjugacy", tells_near_repeats_apart)
+  time_case("folding to one vertex", folds_to_one_vertex)
+  time_case("folding hardly at all", folds_hardly_at_all)
+  time_case("folding many symbols", folds_many_symbols)
+}
