@@ -3,6 +3,9 @@
 
 import graph { UnionFind }
 
+// The most vertices that a UnionFind can hold. Folding that many would take hundreds of gigabytes.
+const max_vertices = 1 << 32
+
 pub data Edge<L: Key + Copy + Owned> { from: Size, label: L, to: Size }
 
 // Returns, for each vertex, the lowest one that it's merged with. For n edges, it takes O(n log n)
@@ -19,6 +22,7 @@ pub fn fold<L: Key + Copy + Owned>(vertex_count: Size, edges: [Edge<L>]) -> List
     }
   }
 
+  if vertex_count > max_vertices { panic("too many moves to fold") }
   var folding = Folding<L> {
     groups: UnionFind.new(),
     exits: List.filled(vertex_count, Map<L, Size>()),

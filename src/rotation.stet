@@ -3,6 +3,7 @@
 // Returns the least shift from `least` up to the size that turns `items` into `wanted`.
 pub fn find_shift<T: Equal + Copy + Owned>(items: [T], wanted: [T], least: Size = 0) -> Size? {
   require least <= items.size
+  claim terminates
   claim if result is some(shift) {
     least <= shift <= items.size and rotated(items, shift) == wanted
   }

@@ -24,6 +24,7 @@ pub type Subgroup<S: Key + Copy + Owned> {
 // moves in all, that takes O(n log n) steps.
 pub fn Subgroup.of(generators: [Word<S>]) -> Subgroup<S> {
   claim result.generators == generators
+  claim terminates
 
   petals = Flower.of(generators)
   groups = folding.fold(petals.vertex_count, petals.edges)
@@ -58,6 +59,7 @@ fn steps_between<S: Key + Copy + Owned>(groups: [Size], edges: [Edge<Move<S>>]) 
 // used any number of times, in any order. It takes one lookup for each of the target's moves.
 pub fn Subgroup.has(self, target: Word<S>) -> Bool {
   claim result == can_build(@generators, target.moves)
+  claim terminates
 
   proof returning_words_are_built(@steps, @generators, @routes, target.moves)
   proof built_words_return(@steps, @generators, target.moves)
