@@ -41,10 +41,12 @@ pub proof fn other_moves_stay(moves: [Move<Int>]) {
   reduction.reduced_stays(moves)
 }
 
-// The claims call `Move.inverse`, so this says what it has to be.
-pub proof fn inverse_turns_round(symbol: Int) {
+// The claims call `Move.inverse` and `Move.symbol`, so this says what those have to be.
+pub proof fn moves_have_two_directions(symbol: Int) {
   claim Move<Int>.forward(symbol).inverse() == :backward(symbol)
   claim Move<Int>.backward(symbol).inverse() == :forward(symbol)
+  claim Move<Int>.forward(symbol).symbol() == symbol
+  claim Move<Int>.backward(symbol).symbol() == symbol
 }
 
 // A function that takes a closure is only proved if something calls it.
@@ -58,4 +60,11 @@ pub proof fn accepts_just_the_products(given: [Word<Int>], target: Word<Int>) {
   claim if Subgroup.of(given) returns built {
     built.has(target) == products.can_build(given, target.moves)
   }
+}
+
+// Generic code is only proved for the types that it's called with, so this calls it all with Text.
+pub fn use_text_symbols(moves: [Move<Text>], exponent: Int) -> Bool {
+  word = Word.of(moves).substitute(symbol => Word.single(symbol))
+  other = word.power(exponent).conjugated_by(word)
+  word.is_conjugate_to(other) and word.nth_root(2) is none and Subgroup.of([word]).has(other)
 }
