@@ -1,3 +1,57 @@
 # freegroup
 
-A Stet package for words of reversible moves, in which a move followed by its undoing disappears. SPEC.md says what it will do.
+A Stet package for words of reversible moves, such as paths round obstacles, in which a move followed by its undoing disappears. It multiplies, inverts and substitutes, finds repeated roots, recognizes the same loop started elsewhere, and decides whether given words can be combined into another.
+
+Add it to your program with `stet add DIR local/freegroup`, where DIR is this folder.
+
+```stet
+import local/freegroup { Subgroup, Word }
+
+fn main() {
+  a = Word<Text>.single("a")
+  b = Word<Text>.single("b")
+  ab = a.times(b)
+
+  Console.print("{ab.inverse()}")  // b⁻¹ a⁻¹
+  Console.print("{ab.times(ab.inverse())}")  // ε, the empty word
+  Console.print("{ab.is_conjugate_to(b.times(a))}")  // true
+  if ab.power(3).root() is some(root) {
+    Console.print("{root.base}, {root.exponent} times")  // a b, 3 times
+  }
+
+  built = Subgroup.of([a.power(2), ab])
+  Console.print("{built.has(a.inverse().times(b))}")  // true
+  Console.print("{built.has(b)}")  // false
+}
+```
+
+A symbol can be any owned value that can be copied and be a Map's key, such as an Int, a Char, a Text, or your own variant or record. A move is `:forward(symbol)` or `:backward(symbol)`. Words can be compared with `==` and used as keys. demo/main.stet is a longer example, which hangs a picture so that it falls if either nail is pulled out.
+
+| Call | What it does |
+|-|-|
+| `Word.empty()`, `Word.single(symbol)`, `Word.of(moves)` | Makes a word, cancelling whatever can be. |
+| `moves`, `size()`, `is_empty()` | Reads the moves that are left. |
+| `push(move)`, `append(word)` | Adds to a word in place. |
+| `times(word)`, `inverse()` | Returns this word followed by another, or the word that undoes it. |
+| `power(exponent)` | Repeats the word, or its inverse if the exponent is negative. It fails with `TooLong` if the result would be over `max_size:`, which by default is all that a List can hold. Pass one if the exponent isn't yours, since memory runs out long before that. |
+| `substitute(symbol => word)` | Replaces every symbol with a word, which may be over other symbols. |
+| `root()` | Returns the `base` and the highest `exponent` that give this word, or none if it's empty. |
+| `nth_root(degree)` | Returns the word whose `power(degree)` is this one, or none. A degree below 1 panics. |
+| `conjugated_by(path)` | Returns path · word · path⁻¹, which is the same loop started elsewhere. |
+| `is_conjugate_to(word)`, `conjugator_to(word)` | Says whether some path does that to give the other word, or returns such a path. |
+| `Subgroup.of(words)` | Folds the words into a graph, by Stallings' method. |
+| `has(target)` | Says whether the target is a product of a Subgroup's words and their inverses. |
+
+Folding n moves takes O(n log n) steps, and the rest take time in proportion to the moves that they read and write. A million moves fold in about a second and 200 MB.
+
+## What's proved
+- No stored word has a move next to its own inverse.
+- A word times its inverse is empty. Multiplying by the empty word changes nothing, and nor does regrouping a product.
+- A product, an inverse, a power or a substitution is what's left of writing its moves out and cancelling. A power is refused exactly when that's over `max_size`.
+- A target is accepted exactly when some product of the given words and their inverses reduces to it. The folding and the test always end.
+- Every word but the empty one has a root, whose power is that word, and no higher exponent gives it. `nth_root` finds a root exactly when there is one.
+- Two words are called conjugate exactly when some path turns one into the other, and the path that's returned does.
+
+The proofs are about calls that return. They're checked for Int and Text symbols, and those of `substitute` only for the closures in proved.stet and the demo.
+
+Printing is only tested, and speed is only measured (test/large.stet). The tests also compare the calls with a slow model that works on text. It's checked at run time that a fold has at most 2^32 vertices, which is about one for each move.
