@@ -22,15 +22,12 @@ pub proof fn empty_changes_nothing(word: Word<Int>) {
 pub proof fn grouping_is_ignored(a: Word<Int>, b: Word<Int>, c: Word<Int>) {
   claim a.times(b).times(c) == a.times(b.times(c))
 
-  reduction.reduced_join(a.moves + b.moves, c.moves)
   reduction.reduced_join(a.moves, b.moves + c.moves)
 }
 
 // A move followed by its undoing disappears, wherever it is.
 pub proof fn pair_disappears(a: [Move<Int>], move: Move<Int>, b: [Move<Int>]) {
   claim reduction.reduced(a + [move, move.inverse()] + b) == reduction.reduced(a + b)
-
-  reduction.detour_cancels(a, [move], b)
 }
 
 // Nothing else does.

@@ -36,7 +36,6 @@ pub fn Word.conjugator_to(self, other: Word<S>) -> Word<S>? {
   // Each word has a way from its start to the place where the other's core begins.
   way = Word { moves: @moves[..stem.size + shift] }
   other_way = Word { moves: other_stem }
-  prove way.moves == stem + core[..shift]
   proof lassos_are_conjugate(stem, core[..shift], core[shift..], other_stem)
   proof reduction.reduced_stays(other.moves)
   other_way.times(way.inverse())

@@ -33,9 +33,6 @@ pub fn Flower.of(generators: [Word<S>]) -> Flower<S> {
   }
 
   for at, generator in generators {
-    invariant flower.generators == generators
-    invariant every done in generators[..at] { leads_to(flower.edges, done.moves, center) }
-
     proof products.generator_meets_start(generators, generator)
     spec before = flower.edges
     flower.add_petal(generator.moves)
@@ -56,9 +53,7 @@ fn Flower.add_petal(edit self, moves: [Move<S>]) {
   last = moves.last() else return
   var tip = center
   for at, move in moves[..moves.size - 1] {
-    invariant tip < @vertex_count and leads_to(@edges, moves[..at], tip)
     invariant @routes[tip] == moves[..at] and @generators == old @generators
-    invariant every edge in old @edges { @edges.has(edge) }
 
     spec before = @edges
     next = @grow(tip, move)

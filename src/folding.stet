@@ -81,6 +81,7 @@ fn Folding.settle_next(edit self, edges: [Edge<L>]) {
     return
   }
 
+  // The twin leaves the same group with the same label, so every fold merges their far ends.
   prove twin < edges.size and edges[twin].label == edge.label and @group(edges[twin].from) == from
   prove every other: List<Size> {
     if other.size == @exits.size and is_folded(edges, other) {
@@ -97,6 +98,8 @@ fn Folding.settle_next(edit self, edges: [Edge<L>]) {
   prove @holds(edges[twin], twin)
 
   @merge(edge.to, edges[twin].to, edges)
+
+  // The twin can now stand in for this edge, which needn't be held any longer.
   prove @are_parallel(edges[twin], edge)
   prove every at, stand_in in @stand_ins { @are_parallel(edges[stand_in], edges[at]) }
   @stand_ins =

@@ -23,11 +23,9 @@ pub fn Word.root(self) -> Root<S>? {
 
   if @is_empty() { return none }
   (stem, core) = @lasso()
-  prove rotated(core, core.size) == core
   period = rotation.find_shift(core, core, least: 1) else panic("a full turn changes nothing")
   exponent = Size(core.size / period)
 
-  prove is_least_period(core, period)
   proof first_period_is_root(stem, core, period)
   prove every base: Word<S> {
     every count: Int {
@@ -38,7 +36,6 @@ pub fn Word.root(self) -> Root<S>? {
   }
 
   way_back = @moves[stem.size + core.size..]
-  prove way_back == inverted(stem)
   Root { base: Word { moves: stem + core[..period] + way_back }, exponent }
 }
 

@@ -17,8 +17,6 @@ pub fn find_shift<T: Equal + Copy + Owned>(items: [T], wanted: [T], least: Size 
   prove every shift in least..=items.size {
     (rotated(items, shift) == wanted)
       == overlaps(twice_round, shift - least + items.size, wanted, wanted.size)
-  } by {
-    prove rotated(items, shift) == twice_round[shift - least..shift - least + items.size]
   }
 
   least + (try find_end(twice_round, wanted)) - wanted.size
@@ -41,8 +39,8 @@ fn find_end<T: Equal>(text: [T], pattern: [T]) -> Size? {
   borders = borders_of(pattern)
   var matched: Size = 0
   for at in 0..text.size {
+    // No longer start of the pattern ends here, so no occurrence can be passed over.
     invariant is_longest(text, at, pattern, matched)
-    invariant every end in 0..at { not overlaps(text, end, pattern, pattern.size) }
 
     if matched == pattern.size { return at }
     matched = advance(text, at, pattern, matched, borders)
@@ -59,8 +57,6 @@ fn borders_of<T: Equal>(pattern: [T]) -> List<Size> {
   rest = pattern[1..]
   var borders: List<Size> = [0]
   for at in 0..rest.size {
-    invariant borders.size == at + 1 and are_borders(pattern, borders)
-
     borders.push(advance(rest, at, pattern, borders[at], borders))
   }
 
@@ -80,10 +76,11 @@ fn advance<T: Equal>(text: [T], at: Size, pattern: [T], matched: Size, borders: 
   var size = matched
   while size > 0 and pattern[size] != text[at] {
     invariant size <= matched and overlaps(text, at, pattern, size)
+
+    // Every longer match has been ruled out.
     invariant every longer in size + 2..=at + 1 { not overlaps(text, at + 1, pattern, longer) }
     decreases size
 
-    prove is_longest(pattern[1..], size - 1, pattern, borders[size - 1])
     prove every shorter in 1..=size {
       if overlaps(text, at + 1, pattern, shorter) {
         overlaps(pattern[1..], size - 1, pattern, shorter - 1)

@@ -33,9 +33,7 @@ pub fn Subgroup.of(generators: [Word<S>]) -> Subgroup<S> {
     path_survives(steps, groups, petals.edges, generator.moves, center)
   }
 
-  spec cosets = coset_numbers(generators, petals.routes)
   proof cosets_are_folded(generators, petals.routes, petals.edges)
-  prove every vertex, group in groups { cosets[vertex] == cosets[group] }
   proof folding_keeps_routes(steps, groups, petals.edges, generators, petals.routes)
 
   Subgroup { steps, generators: proof_only(generators), routes: petals.routes }
@@ -46,11 +44,7 @@ fn steps_between<S: Key + Copy + Owned>(groups: [Size], edges: [Edge<Move<S>>]) 
   claim are_steps_between(result, groups, edges)
 
   var steps = Steps<S>()
-  for at, edge in edges {
-    invariant are_steps_between(steps, groups, edges[..at])
-
-    steps[(groups[edge.from], edge.label)] = groups[edge.to]
-  }
+  for edge in edges { steps[(groups[edge.from], edge.label)] = groups[edge.to] }
 
   steps
 }

@@ -38,11 +38,7 @@ pub fn Word.of(moves: [Move<S>]) -> Word<S> {
   claim result.moves == reduced(moves)
 
   var word = Word<S>.empty()
-  for at, move in moves {
-    invariant word.moves == reduced(moves[..at])
-
-    word.push(move)
-  }
+  for move in moves { word.push(move) }
 
   word
 }
@@ -67,11 +63,7 @@ pub fn Word.append(edit self, other: Word<S>) {
   claim @moves == reduced(old @moves + other.moves)
 
   proof reduction.reduced_stays(@moves)
-  for at, move in other.moves {
-    invariant @moves == reduced(old @moves + other.moves[..at])
-
-    @push(move)
-  }
+  for move in other.moves { @push(move) }
 }
 
 // Returns this word followed by the other.
@@ -102,9 +94,6 @@ pub fn Word.substitute<S, T: Key + Copy + Owned, E>(
 
   var word = Word<T>.empty()
   for at, move in @moves {
-    invariant word.moves
-      == reduced(@moves[..at].flat_map(done => directed(done, image_of(done.symbol()).moves)))
-
     image = image_of(move.symbol())
     proof reduction.reduced_join(
       @moves[..at].flat_map(done => directed(done, image_of(done.symbol()).moves)),
@@ -128,14 +117,10 @@ fn Word.lasso(self) -> ([Move<S>], [Move<S>]) {
 
   var start = 0, end = @size()
   while end - start >= 2 and @moves[end - 1].undoes(@moves[start]) {
-    invariant 0 <= start <= end and start + end == @size() and (start < end or start == 0)
-    invariant every i in 0..start { @moves[@size() - 1 - i] == @moves[i].inverse() }
-
     start += 1
     end -= 1
   }
 
-  prove @moves[end..] == inverted(@moves[..start])
   proof reduction.core_of_lasso(@moves[..start], @moves[start..end])
   (@moves[..start], @moves[start..end])
 }

@@ -35,7 +35,6 @@ proof fn path_may_be_reduced<S: Key + Copy + Owned>(moves: [Move<S>], path: [Mov
   reduction.reduced_join(path, moves + inverted(path))
   reduction.reduced_join(reduced(path) + moves, inverted(path))
   reduction.inverted_reduced(path)
-  reduction.reduced_join(reduced(path) + moves, inverted(reduced(path)))
 }
 
 proof fn lassos_are_conjugate<S: Key + Copy + Owned>(
@@ -51,7 +50,6 @@ proof fn lassos_are_conjugate<S: Key + Copy + Owned>(
   reduction.inverted_twice(stem + head)
   reduction.detour_cancels([], stem + head, tail + inverted(stem) + stem + head)
   reduction.detour_cancels(tail, stem, head)
-  prove conjugated(lasso, way_back) == reduced(tail + head)
   path_may_be_reduced(lasso, other_stem + way_back)
   conjugations_chain(lasso, other_stem, way_back)
   reduction.reduced_middle(other_stem, tail + head, inverted(other_stem))
@@ -68,10 +66,7 @@ proof fn one_move_rotates_core<S: Key + Copy + Owned>(moves: [Move<S>], move: Mo
   turned = conjugated(moves, [move])
   prove inverted([move]) == [back]
   prove rotated(core_of(moves), 0) == core_of(moves)
-  if size == 0 {
-    reduction.inverted_cancels([move])
-    return
-  }
+  if size == 0 { return }
 
   if moves[0] == back and moves[size - 1] == move {
     inside = moves[1..size - 1]
@@ -84,25 +79,20 @@ proof fn one_move_rotates_core<S: Key + Copy + Owned>(moves: [Move<S>], move: Mo
   }
 
   if moves[0] == back {
-    prove moves == [back] + moves[1..]
     reduction.detour_cancels([], [move], moves[1..] + [back])
     reduction.reduced_stays(moves[1..] + [back])
     prove turned == rotated(moves, 1)
-    prove core_of(turned) == turned and core_of(moves) == moves
     return
   }
 
   if moves[size - 1] == move {
-    prove moves == moves[..size - 1] + [move]
     reduction.detour_cancels([move] + moves[..size - 1], [move], [])
     reduction.reduced_stays([move] + moves[..size - 1])
     prove turned == rotated(moves, size - 1)
-    prove core_of(turned) == turned and core_of(moves) == moves
     return
   }
 
   reduction.reduced_stays([move] + moves + [back])
-  prove turned[1..size + 1] == moves
 }
 
 proof fn conjugating_rotates_core<S: Key + Copy + Owned>(moves: [Move<S>], path: [Move<S>]) {

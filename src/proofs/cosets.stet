@@ -28,16 +28,13 @@ proof fn numbers_name_cosets<S: Key + Copy + Owned>(
   claim (cosets[a] == cosets[b]) == routes_meet(generators, routes[a], routes[b])
 
   products.route_meets_itself(generators, routes[a])
-  products.route_meets_itself(generators, routes[b])
   (first_of_a, first_of_b) = (routes[cosets[a]], routes[cosets[b]])
   if cosets[a] == cosets[b] {
     products.meeting_is_mutual(generators, first_of_a, routes[a])
-    products.meetings_chain(generators, routes[a], first_of_a, routes[b])
   }
 
   if routes_meet(generators, routes[a], routes[b]) {
     products.meetings_chain(generators, first_of_a, routes[a], routes[b])
-    products.meeting_is_mutual(generators, routes[a], routes[b])
     products.meetings_chain(generators, first_of_b, routes[b], routes[a])
   }
 }
@@ -62,8 +59,9 @@ proof fn cosets_are_folded<S: Key + Copy + Owned>(
     products.same_step_meets(generators, routes[a.from], routes[b.from], a.label)
     products.meetings_chain(generators, across_a, across_b, routes[b.to])
     products.meeting_is_mutual(generators, across_a, routes[a.to])
+
+    // So the routes to the two edges' far ends meet.
     products.meetings_chain(generators, routes[a.to], across_a, routes[b.to])
-    numbers_name_cosets(generators, routes, a.to, b.to)
   }
 }
 
@@ -87,7 +85,6 @@ proof fn folding_keeps_routes<S: Key + Copy + Owned>(
     routes_meet(generators, routes[groups[edge.from]] + [edge.label], routes[groups[edge.to]])
   } by {
     (from, to) = (routes[groups[edge.from]], routes[groups[edge.to]])
-    numbers_name_cosets(generators, routes, groups[edge.from], edge.from)
     numbers_name_cosets(generators, routes, edge.to, groups[edge.to])
     products.same_step_meets(generators, from, routes[edge.from], edge.label)
     products.meetings_chain(
@@ -96,7 +93,6 @@ proof fn folding_keeps_routes<S: Key + Copy + Owned>(
       routes[edge.from] + [edge.label],
       routes[edge.to],
     )
-    products.meetings_chain(generators, from + [edge.label], routes[edge.to], to)
   }
 }
 

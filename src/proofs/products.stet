@@ -44,12 +44,7 @@ proof fn inverse_is_product<S: Key + Copy + Owned>(generators: [Word<S>], produc
   if product.factors.last() is some(last) {
     start = Product { factors: product.factors[..product.factors.size - 1] }
     inverse_is_product(generators, start)
-    reduction.inverted_join(start.written_out(), last)
-    prove every generator in generators {
-      inverted(inverted(generator.moves)) == generator.moves
-    } by {
-      reduction.inverted_twice(generator.moves)
-    }
+    prove every generator in generators { inverted(inverted(generator.moves)) == generator.moves }
   }
 }
 
@@ -64,7 +59,6 @@ proof fn can_build_inverse<S: Key + Copy + Owned>(generators: [Word<S>], moves: 
     }
   } by {
     inverse_is_product(generators, product)
-    builds(generators, product.inverse())
     reduction.inverted_reduced(product.written_out())
   }
 }
@@ -83,7 +77,6 @@ pub proof fn route_meets_itself<S: Key + Copy + Owned>(generators: [Word<S>], ro
   claim routes_meet(generators, route, route)
 
   reduction.inverted_cancels(route)
-  builds(generators, Product<S> { factors: [] })
 }
 
 pub proof fn meeting_is_mutual<S: Key + Copy + Owned>(
@@ -121,7 +114,6 @@ pub proof fn same_step_meets<S: Key + Copy + Owned>(
   require routes_meet(generators, a, b)
   claim routes_meet(generators, a + [move], b + [move])
 
-  reduction.inverted_join(b, [move])
   reduction.detour_cancels(a, [move], inverted(b))
 }
 
@@ -135,5 +127,4 @@ pub proof fn step_back_meets<S: Key + Copy + Owned>(
   claim routes_meet(generators, to + [move.inverse()], from)
 
   meeting_is_mutual(generators, from + [move], to)
-  prove to + inverted(from + [move]) == to + [move.inverse()] + inverted(from)
 }

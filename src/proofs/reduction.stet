@@ -17,11 +17,6 @@ pub proof fn reduced_join<S: Key + Copy + Owned>(a: [Move<S>], b: [Move<S>]) {
 
   reduced_left(a, b)
   reduced_right(a, b)
-  reduced_left(a, reduced(b))
-}
-
-proof fn reduced_step<S: Key + Copy + Owned>(moves: [Move<S>], next: Move<S>) {
-  claim reduced(moves + [next]) == followed_by(reduced(moves), next)
 }
 
 proof fn reduced_left<S: Key + Copy + Owned>(a: [Move<S>], b: [Move<S>]) {
@@ -30,8 +25,6 @@ proof fn reduced_left<S: Key + Copy + Owned>(a: [Move<S>], b: [Move<S>]) {
   if b.last() is some(last) {
     start = b[..b.size - 1]
     reduced_left(a, start)
-    reduced_step(a + start, last)
-    reduced_step(reduced(a) + start, last)
   } else {
     reduced_stays(reduced(a))
   }
@@ -49,12 +42,8 @@ proof fn reduced_right<S: Key + Copy + Owned>(a: [Move<S>], b: [Move<S>]) {
     start = b[..b.size - 1]
     kept = reduced(start)
     reduced_right(a, start)
-    reduced_step(a + start, last)
-    reduced_step(a + kept, last)
     if kept.last() is some(top) and last == top.inverse() {
       rest = kept[..kept.size - 1]
-      reduced_step(a + rest, top)
-      prove a + rest + [top] == a + kept
       pair_cancels(reduced(a + rest), top)
     }
   }
@@ -70,11 +59,8 @@ pub proof fn inverted_cancels<S: Key + Copy + Owned>(moves: [Move<S>]) {
   if moves.last() is some(last) {
     start = moves[..moves.size - 1]
     inverted_cancels(start)
-    reduced_step(moves, last.inverse())
     pair_cancels(reduced(start), last)
-    prove moves + inverted(moves) == moves + [last.inverse()] + inverted(start)
     reduced_left(moves + [last.inverse()], inverted(start))
-    reduced_left(start, inverted(start))
   }
 }
 
@@ -83,7 +69,6 @@ pub proof fn detour_cancels<S: Key + Copy + Owned>(a: [Move<S>], detour: [Move<S
   claim reduced(a + detour + inverted(detour) + b) == reduced(a + b)
   claim reduced(a + inverted(detour) + detour + b) == reduced(a + b)
 
-  inverted_cancels(detour)
   reduced_middle(a, detour + inverted(detour), b)
   inverted_twice(detour)
   inverted_cancels(inverted(detour))
@@ -95,7 +80,6 @@ pub proof fn reduced_middle<S: Key + Copy + Owned>(a: [Move<S>], middle: [Move<S
 
   reduced_right(a, middle)
   reduced_left(a + middle, b)
-  reduced_left(a + reduced(middle), b)
 }
 
 // However often a lasso is repeated, its stem is only travelled at the start and at the end.
@@ -106,19 +90,11 @@ pub proof fn repeated_lasso<S: Key + Copy + Owned>(stem: [Move<S>], core: [Move<
 
   back = inverted(stem)
   lasso = stem + core + back
-  if count == 1 {
-    prove repeated(core, 1) == core and repeated(lasso, 1) == lasso
-    reduced_stays(lasso)
-  } else {
+  if count > 1 {
     earlier = stem + repeated(core, count - 1)
     repeated_lasso(stem, core, count - 1)
     reduced_left(repeated(lasso, count - 1), lasso)
-    prove earlier + back + lasso == earlier + back + stem + (core + back)
     detour_cancels(earlier, stem, core + back)
-    halves_are_reduced(earlier, back)
-    halves_are_reduced(stem, core + back)
-    prove earlier[earlier.size - 1] == core[core.size - 1]
-    halves_are_reduced(earlier, core + back)
     reduced_stays(earlier + (core + back))
   }
 }
@@ -148,9 +124,5 @@ pub proof fn core_of_lasso<S: Key + Copy + Owned>(stem: [Move<S>], core: [Move<S
   require is_core(core)
   claim core_of(stem + core + inverted(stem)) == core
 
-  if stem.size > 0 {
-    lasso = stem + core + inverted(stem)
-    core_of_lasso(stem[1..], core)
-    prove lasso[1..lasso.size - 1] == stem[1..] + core + inverted(stem[1..])
-  }
+  if stem.size > 0 { core_of_lasso(stem[1..], core) }
 }

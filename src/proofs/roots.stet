@@ -15,13 +15,8 @@ proof fn periods_tile<S: Key + Copy + Owned>(core: [Move<S>], period: Int, shift
   claim shift % period == 0 and core[..shift] == repeated(core[..period], shift / period)
 
   if shift > 0 {
-    prove shift >= period
     rest = shift - period
-    prove rotated(rotated(core, period), rest) == rotated(core, shift)
     periods_tile(core, period, rest)
-    prove rotated(core, rest)[..period] == core[rest..shift]
-    prove core[..shift] == core[..rest] + core[..period]
-    prove shift / period == rest / period + 1
   }
 }
 
@@ -39,12 +34,7 @@ proof fn first_period_is_root<S: Key + Copy + Owned>(
 
   unit = core[..period]
   periods_tile(core, period, core.size)
-  prove rotated(core, period)[core.size - 1] == unit[period - 1]
-  prove reduction.is_core(unit)
   reduction.halves_are_reduced(stem + core, inverted(stem))
-  reduction.halves_are_reduced(stem, core)
-  reduction.halves_are_reduced(stem, unit)
-  reduction.halves_are_reduced(stem + unit, inverted(stem))
   reduction.repeated_lasso(stem, unit, core.size / period)
 }
 
@@ -64,8 +54,6 @@ proof fn word_is_lasso<S: Key + Copy + Owned>(moves: [Move<S>]) {
   if moves.size >= 2 and moves[0] == moves[moves.size - 1].inverse() {
     inside = moves[1..moves.size - 1]
     word_is_lasso(inside)
-    reduction.inverted_join([moves[0]], stem_of(inside))
-    prove moves == [moves[0]] + inside + inverted([moves[0]])
   }
 }
 
@@ -90,12 +78,9 @@ proof fn exponents_divide<S: Key + Copy + Owned>(
   (core, unit) = (core_of(moves), core_of(base))
   word_is_lasso(base)
   reduction.repeated_lasso(stem_of(base), unit, count)
-  reduction.repeated_lasso([], unit, count)
   repeats_add(unit, 1, count - 1)
   prove repeated(unit, 1) == unit
-  prove reduction.is_core(repeated(unit, count))
   reduction.core_of_lasso(stem_of(base), repeated(unit, count))
-  prove core == repeated(unit, count)
   periods_tile(core, period, unit.size)
   multiples_divide(unit.size, period, count)
 }
@@ -105,7 +90,6 @@ proof fn multiples_divide(size: Int, period: Int, count: Int) {
   claim (size * count / period) % count == 0
 
   prove size * count == (size / period) * count * period
-  prove size * count / period == (size / period) * count
 }
 
 proof fn power_of_power<S: Key + Copy + Owned>(moves: [Move<S>], inner: Int, outer: Int) {

@@ -71,8 +71,6 @@ proof fn walk_one_more<S: Key + Copy + Owned>(
 ) {
   claim walk(steps, from, moves + [next])
     == if walk(steps, from, moves) is some(end) { steps.get((end, next)) } else { none }
-
-  walk_join(steps, from, moves, [next])
 }
 
 proof fn walk_back<S: Key + Copy + Owned>(steps: Steps<S>, from: Size, moves: [Move<S>], to: Size) {
@@ -83,10 +81,7 @@ proof fn walk_back<S: Key + Copy + Owned>(steps: Steps<S>, from: Size, moves: [M
   if moves.last() is some(last) {
     start = moves[..moves.size - 1]
     walk_one_more(steps, from, start, last)
-    if walk(steps, from, start) is some(previous) {
-      walk_back(steps, from, start, previous)
-      walk_join(steps, to, [last.inverse()], inverted(start))
-    }
+    if walk(steps, from, start) is some(previous) { walk_back(steps, from, start, previous) }
   }
 }
 
