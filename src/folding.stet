@@ -11,7 +11,10 @@ pub data Edge<L: Key + Copy + Owned> { from: Size, label: L, to: Size }
 // Returns, for each vertex, the lowest one that it's merged with. For n edges, it takes O(n log n)
 // steps, since a merge only looks again at the edges of the side that has fewer.
 pub fn fold<L: Key + Copy + Owned>(vertex_count: Size, edges: [Edge<L>]) -> List<Size> {
-  proved require is_graph(vertex_count, edges)
+  // As a `proved require`, this would have to be proved again by every program that uses the
+  // package.
+  require every edge in edges { edge.from < vertex_count and edge.to < vertex_count }
+
   claim result.size == vertex_count and every vertex, group in result { group <= vertex }
   claim is_folded(edges, result)
 

@@ -76,7 +76,11 @@ pub proof fn generator_meets_start<S: Key + Copy + Owned>(
 pub proof fn route_meets_itself<S: Key + Copy + Owned>(generators: [Word<S>], route: [Move<S>]) {
   claim routes_meet(generators, route, route)
 
+  // The round trip cancels to nothing, which is the product of no factors.
   reduction.inverted_cancels(route)
+
+  // For some types of symbol, the prover doesn't find that product by itself.
+  builds(generators, Product<S> { factors: [] })
 }
 
 pub proof fn meeting_is_mutual<S: Key + Copy + Owned>(
