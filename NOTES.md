@@ -10,3 +10,8 @@
 4. A target is accepted exactly when some product of my words and their inverses reduces to it.
 5. A word's root, repeated as often as I'm told, gives the word back, and no word does that in more repeats.
 6. Two words are called the same loop exactly when one is the other started elsewhere.
+
+## Other rules
+- The empty word can be built from any words, even from none. Empty and repeated words may be given, and change nothing.
+- The path that `conjugator_to` returns may not be the shortest. From a word to itself, it's empty.
+- `substitute` replaces all symbols at once, and nothing within their images. It calls the closure for each move in order, and passes on its first failure.

@@ -54,4 +54,4 @@ Folding n moves takes O(n log n) steps, and the rest take time in proportion to 
 
 The proofs are about calls that return. They're checked for Int and Text symbols, and those of `substitute` only for the closures in proved.stet and the demo.
 
-Printing is only tested, and speed is only measured (test/large.stet). The tests also compare the calls with a slow model that works on text. It's checked at run time that a fold has at most 2^32 vertices, which is about one for each move.
+Printing is only tested, and speed is only measured (test/large.stet). The tests also compare the calls with a slow model that works on text. Some indexes are checked at run time, and so is a fold's limit of 2^32 vertices, which is about one for each move.
