@@ -13,7 +13,7 @@ fn main() {
   ab = a.times(b)
 
   Console.print("{ab.inverse()}")  // b⁻¹ a⁻¹
-  Console.print("{ab.times(ab.inverse())}")  // ε, the empty word
+  Console.print("{ab.times(ab.inverse())}")  // ε
   Console.print("{ab.is_conjugate_to(b.times(a))}")  // true
   if ab.power(3).root() is some(root) {
     Console.print("{root.base}, {root.exponent} times")  // a b, 3 times
@@ -25,7 +25,7 @@ fn main() {
 }
 ```
 
-A symbol can be any owned value that can be copied and be a Map's key, such as an Int, a Char, a Text, or your own variant or record. A move is `:forward(symbol)` or `:backward(symbol)`. Words can be compared with `==` and used as keys. demo/main.stet is a longer example, which hangs a picture so that it falls if either nail is pulled out.
+A symbol can be any owned value that can be copied and be a Map's key, such as an Int, a Char, a Text, or your own variant or record. A move is `:forward(symbol)` or `:backward(symbol)`. Words can be compared with `==` and used as keys, and the empty one prints as ε. demo/main.stet is a longer example, which hangs a picture so that it falls if either nail is pulled out.
 
 | Call | What it does |
 |-|-|

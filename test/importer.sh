@@ -1,0 +1,29 @@
+#!/bin/sh
+# Adds this package to other programs, and then releases and runs them. An importer's release checks
+# the generic code again, for its own symbols, so it can fail even though everything passes here.
+set -eu
+
+package=$PWD
+scratch=$(mktemp -d)
+trap 'rm -rf "$scratch"' EXIT
+
+# Takes a program's name, its source and what it has to print.
+release_and_run() (
+  echo "Releasing $1"
+  mkdir -p "$scratch/$1/src"
+  cd "$scratch/$1"
+  grep '^stet ' "$package/package.stet" > package.stet
+  printf '%s\n' "$2" > src/main.stet
+  stet add "$package" local/freegroup
+  stet release
+  out/main > printed.txt
+  printf '%s\n' "$3" | diff - printed.txt
+)
+
+# Each print in README.md's example is followed by a comment that holds just what it prints.
+example=$(sed -n '/^```stet$/,/^```$/p' README.md | grep -v '^```')
+promised=$(printf '%s\n' "$example" | sed -n 's|.*Console\.print(.*)  // ||p')
+release_and_run readme "$example" "$promised"
+
+symbols=$(sed 's|^import freegroup |import local/freegroup |' test/symbols.stet)
+release_and_run symbols "$symbols" "$(printf '%s\n' Int Char Text variant record word)"

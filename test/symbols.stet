@@ -1,0 +1,73 @@
+// Makes every public call with each kind of symbol, since generic code is checked again for each
+// type that it's given. test/importer.sh also releases this as a program of its own.
+
+import freegroup { Move, Root, Subgroup, TooLong, Word }
+
+type Turn = wait | twist(Int)
+data Post { name: Text, height: Int }
+
+fn builds<S: Key + Copy + Owned + Shown>(first: S, second: S) -> Bool {
+  move = Move<S>.forward(second)
+  var word = Word.of([Move<S>.forward(first), move, move.inverse()])
+  word.push(move.inverse())
+  word.append(Word.single(first))
+  move.inverse().undoes(move)
+    and move.symbol() == second
+    and word.size() == 3
+    and word.moves.last() == Move<S>.forward(first)
+    and "{word}" == "{first} {second}⁻¹ {first}"
+    and Set.of([word, word.inverse(), word]).size == 2
+}
+
+fn multiplies<S: Key + Copy + Owned>(a: Word<S>, b: Word<S>) -> Bool {
+  word = a.times(b.inverse())
+  word.times(word.inverse()).is_empty()
+    and word.times(Word.empty()) == word
+    and word.substitute(symbol => Word.single(symbol).power(2)) == a.power(2).times(b.power(-2))
+}
+
+fn refuses_long_power<S: Key + Copy + Owned>(a: Word<S>) -> Bool {
+  _ = a.power(3, max_size: 2) catch e { return e == TooLong { max_size: 2 } }
+  false
+}
+
+fn finds_roots<S: Key + Copy + Owned>(a: Word<S>, b: Word<S>) -> Bool {
+  base = a.conjugated_by(b)
+  word = base.power(6)
+  word.root() == Root { base, exponent: 6 }
+    and word.nth_root(3) == base.power(2)
+    and word.nth_root(4) is none
+}
+
+fn finds_conjugates<S: Key + Copy + Owned>(a: Word<S>, b: Word<S>) -> Bool {
+  path = a.times(b).conjugator_to(b.times(a)) else return false
+  a.times(b).conjugated_by(path) == b.times(a) and not a.is_conjugate_to(b)
+}
+
+fn folds<S: Key + Copy + Owned>(a: Word<S>, b: Word<S>) -> Bool {
+  built = Subgroup.of([a.times(a), a.times(b)])
+  built.has(a.inverse().times(b)) and not built.has(b)
+}
+
+fn try_symbols<S: Key + Copy + Owned + Shown>(kind: Str, first: S, second: S) {
+  (a, b) = (Word.single(first), Word.single(second))
+  if not builds(first, second) { panic("{kind}: a wrong word") }
+  if not multiplies(a, b) { panic("{kind}: a wrong product") }
+  if not refuses_long_power(a) { panic("{kind}: a power over its limit") }
+  if not finds_roots(a, b) { panic("{kind}: a wrong root") }
+  if not finds_conjugates(a, b) { panic("{kind}: a wrong conjugate") }
+  if not folds(a, b) { panic("{kind}: a wrong subgroup") }
+  Console.print(kind)
+}
+
+fn main() {
+  try_symbols<Int>("Int", Int.min_value(), Int.max_value())
+  try_symbols<Char>("Char", 'a', 'é')
+  try_symbols<Text>("Text", "", "north")
+  try_symbols<Turn>("variant", :wait, :twist(90))
+  try_symbols("record", Post { name: "oak", height: 9 }, Post { name: "oak", height: 1 })
+
+  // As symbols, a word and its inverse have nothing to do with each other.
+  north = Word<Text>.single("north")
+  try_symbols("word", north, north.inverse())
+}
