@@ -26,6 +26,17 @@ fn multiplies<S: Key + Copy + Owned>(a: Word<S>, b: Word<S>) -> Bool {
     and word.substitute(symbol => Word.single(symbol).power(2)) == a.power(2).times(b.power(-2))
 }
 
+// The claim on `substitute` can't call a closure that edits something, but a user can pass one.
+fn asks_in_order<S: Key + Copy + Owned>(first: S, second: S) -> Bool {
+  var asked = List<S>()
+  _ = Word<S>.of([:forward(first), :forward(first), :backward(second)]).substitute(symbol => {
+    asked.push(symbol)
+    Word<S>.empty()
+  })
+
+  asked == [first, first, second]
+}
+
 fn refuses_long_power<S: Key + Copy + Owned>(a: Word<S>) -> Bool {
   _ = a.power(3, max_size: 2) catch e { return e == TooLong { max_size: 2 } }
   false
@@ -53,6 +64,7 @@ fn try_symbols<S: Key + Copy + Owned + Shown>(kind: Str, first: S, second: S) {
   (a, b) = (Word.single(first), Word.single(second))
   if not builds(first, second) { panic("{kind}: a wrong word") }
   if not multiplies(a, b) { panic("{kind}: a wrong product") }
+  if not asks_in_order(first, second) { panic("{kind}: a wrong call of the closure") }
   if not refuses_long_power(a) { panic("{kind}: a power over its limit") }
   if not finds_roots(a, b) { panic("{kind}: a wrong root") }
   if not finds_conjugates(a, b) { panic("{kind}: a wrong conjugate") }

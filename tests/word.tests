@@ -83,3 +83,50 @@ test "a substitution can change the type of symbol, or fail" {
   expect "{word("NN").substitute(full_name)}" == "north⁻¹ north⁻¹"
   expect word("nXy").substitute(full_name) fails Unknown { symbol: 'x' }
 }
+
+// Returns the symbols that `substitute` asks for, if each is replaced with the same image.
+fn symbols_asked(letters: Str, image: Str) -> Text {
+  var asked = ""
+  _ = word(letters).substitute(symbol => {
+    asked.push_char(symbol)
+    word(image)
+  })
+
+  asked
+}
+
+test "a symbol is asked for again at each of its moves, unless they've cancelled" {
+  image = each("", "a", "xY")
+  expect symbols_asked("aaBcAb", image) == "aabcab"
+  expect symbols_asked("abBc", image) == "ac"
+  expect symbols_asked("", image) == ""
+}
+
+test "the closure is called once for each move, in order" (
+  drawn: List<Letter>,
+  image: List<Letter>,
+) {
+  letters = model.spell(drawn)
+  expect symbols_asked(letters, model.spell(image)) == model.cancel(letters).lower_ascii()
+}
+
+test "each move gets the image that its own call returned" {
+  var calls = 0
+  numbered = word("aaBA").substitute(_ => {
+    calls += 1
+    Word<Int>.single(calls)
+  })
+
+  expect numbered == Word<Int>.of([:forward(1), :forward(2), :backward(3), :backward(4)])
+}
+
+test "the closure isn't called again after it fails" {
+  known = each("", "n", "NN")
+  var asked = ""
+  expect word(known + each("xyn", "Xyn")).substitute(symbol => {
+    asked.push_char(symbol)
+    full_name(symbol)
+  }) fails Unknown { symbol: 'x' }
+
+  expect asked == known.lower_ascii() + "x"
+}
