@@ -7,6 +7,8 @@ pub data Root<S: Key + Copy + Owned> { base: Word<S>, exponent: Size }
 // Writes the word as a power with the highest exponent that it can have, in linear time. That's 1
 // if nothing repeats. The empty word has no highest exponent, so it gives none.
 pub fn Word.root(self) -> Root<S>? {
+  claim never panics
+  claim terminates
   claim (result is none) == @is_empty()
   claim if result is some(root) {
     root.exponent >= 1 and is_power(@moves, root.base, root.exponent)
@@ -42,6 +44,8 @@ pub fn Word.root(self) -> Root<S>? {
 // Returns a word whose `power(degree)` is this one, if there is one. The degree has to be positive.
 pub fn Word.nth_root(self, degree: Int) -> Word<S>? {
   require degree >= 1
+  claim never panics
+  claim terminates
   claim if result is some(base) { is_power(@moves, base, degree) }
   claim if result is none {
     every base: Word<S> { not is_power(@moves, base, degree) }
@@ -51,6 +55,7 @@ pub fn Word.nth_root(self, degree: Int) -> Word<S>? {
   if root.exponent % degree != 0 { return none }
   count = root.exponent / degree
   proof power_of_power(root.base.moves, count, degree)
+  proof root_is_no_longer(reduced(repeated(root.base.moves, count)), degree)
   root.base.power(count) catch _ { panic("a root is no longer than its word") }
 }
 

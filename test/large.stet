@@ -33,6 +33,13 @@ fn tells_near_repeats_apart() -> Bool {
     and not almost.is_conjugate_to(run.times(symbol(2)).times(run))
 }
 
+// One root is long because it doesn't repeat, and the other because it repeats so often.
+fn finds_long_roots() -> Bool {
+  var rng = random.new(3)
+  roots = [random_word(edit rng, size / 2), symbol(0).power(-size / 2).conjugated_by(symbol(1))]
+  roots.all(root => root.times(root).nth_root(2) == root)
+}
+
 fn folds_to_one_vertex() -> Bool {
   Subgroup.of([symbol(0).power(size / 2), symbol(0).power(size / 2 + 1)]).has(symbol(0))
 }
@@ -60,6 +67,7 @@ fn time_case<E>(name: Str, is_right: fn() -> Bool fails E) {
 fn main() {
   time_case("cancelling and substituting", cancels_and_substitutes)
   time_case("roots and conjugacy", tells_near_repeats_apart)
+  time_case("long roots", finds_long_roots)
   time_case("folding to one vertex", folds_to_one_vertex)
   time_case("folding hardly at all", folds_hardly_at_all)
   time_case("folding many symbols", folds_many_symbols)

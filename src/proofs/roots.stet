@@ -105,3 +105,14 @@ proof fn power_of_power<S: Key + Copy + Owned>(moves: [Move<S>], inner: Int, out
     reduction.reduced_join(repeated(reduced(once), outer - 1), reduced(once))
   }
 }
+
+// A power keeps its base's stem, and has its core at least once.
+proof fn root_is_no_longer<S: Key + Copy + Owned>(base: [Move<S>], degree: Int) {
+  require is_reduced(base), degree >= 1
+  claim base.size <= reduced(repeated(base, degree)).size
+
+  if base.size > 0 {
+    word_is_lasso(base)
+    reduction.repeated_lasso(stem_of(base), core_of(base), degree)
+  }
+}
