@@ -48,6 +48,10 @@ pub proof fn moves_have_two_directions(symbol: Int) {
 
 // A function that takes a closure is only proved if something calls it.
 pub fn replace_symbol(word: Word<Int>, replaced: Int, image: Word<Int>) -> Word<Int> {
+  // These can't go on `substitute` itself, since a user's closure may panic or never end.
+  claim never panics
+  claim terminates
+
   word.substitute(symbol => if symbol == replaced { image } else { Word.single(symbol) })
 }
 

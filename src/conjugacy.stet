@@ -5,6 +5,8 @@ part of word
 // Returns path · self · path⁻¹. That's this loop from a new start, where the path leads from the
 // new start to the old one.
 pub fn Word.conjugated_by(self, path: Word<S>) -> Word<S> {
+  claim never panics
+  claim terminates
   claim result.moves == conjugated(@moves, path.moves)
 
   proof reduction.reduced_join(path.moves + @moves, inverted(path.moves))
@@ -13,6 +15,8 @@ pub fn Word.conjugated_by(self, path: Word<S>) -> Word<S> {
 
 // Says whether the other word is the same loop started elsewhere, in linear time.
 pub fn Word.is_conjugate_to(self, other: Word<S>) -> Bool {
+  claim never panics
+  claim terminates
   claim result == any path: Word<S> { conjugated(@moves, path.moves) == other.moves }
 
   @conjugator_to(other) is not none
@@ -20,6 +24,8 @@ pub fn Word.is_conjugate_to(self, other: Word<S>) -> Bool {
 
 // Returns a path for which `conjugated_by(path)` is the other word. It may not be the shortest.
 pub fn Word.conjugator_to(self, other: Word<S>) -> Word<S>? {
+  claim never panics
+  claim terminates
   claim if result is some(path) { conjugated(@moves, path.moves) == other.moves }
   claim if result is none {
     every path: Word<S> { conjugated(@moves, path.moves) != other.moves }

@@ -20,6 +20,8 @@ pub fn Word.power(self, exponent: Int, max_size: Size = list_limit) -> Word<S> f
     repeated(if exponent < 0 { inverted(@moves) } else { @moves }, max(exponent, -exponent))
   )
 
+  claim never panics
+  claim terminates
   claim fails == (by_hand.size > max_size)
   claim if succeeds { result.moves == by_hand }
 

@@ -21,6 +21,8 @@ Word<S: Shown> is Shown {
 }
 
 pub fn Word.empty() -> Word<S> {
+  claim never panics
+  claim terminates
   claim result.moves.size == 0
 
   Word { moves: [] }
@@ -28,6 +30,8 @@ pub fn Word.empty() -> Word<S> {
 
 // Returns the word that has one forward move.
 pub fn Word.single(take symbol: S) -> Word<S> {
+  claim never panics
+  claim terminates
   claim result.moves == [Move<S>.forward(symbol)]
 
   Word { moves: [:forward(symbol)] }
@@ -35,6 +39,8 @@ pub fn Word.single(take symbol: S) -> Word<S> {
 
 // Returns what's left of the moves after all cancellation.
 pub fn Word.of(moves: [Move<S>]) -> Word<S> {
+  claim never panics
+  claim terminates
   claim result.moves == reduced(moves)
 
   var word = Word<S>.empty()
@@ -49,6 +55,8 @@ pub fn Word.is_empty(self) -> Bool { @moves.is_empty() }
 
 // Adds a move at the end, or removes the last move if this one undoes it.
 pub fn Word.push(edit self, take move: Move<S>) {
+  claim never panics
+  claim terminates
   claim @moves == followed_by(old @moves, move)
 
   if @moves.last() is some(last) and move.undoes(last) {
@@ -60,6 +68,8 @@ pub fn Word.push(edit self, take move: Move<S>) {
 
 // Multiplies in place, in time that depends only on the other word's size.
 pub fn Word.append(edit self, other: Word<S>) {
+  claim never panics
+  claim terminates
   claim @moves == reduced(old @moves + other.moves)
 
   proof reduction.reduced_stays(@moves)
@@ -68,6 +78,8 @@ pub fn Word.append(edit self, other: Word<S>) {
 
 // Returns this word followed by the other.
 pub fn Word.times(take self, other: Word<S>) -> Word<S> {
+  claim never panics
+  claim terminates
   claim result.moves == reduced(@moves + other.moves)
 
   var product = self
@@ -77,6 +89,8 @@ pub fn Word.times(take self, other: Word<S>) -> Word<S> {
 
 // Returns the word that undoes this one.
 pub fn Word.inverse(self) -> Word<S> {
+  claim never panics
+  claim terminates
   claim result.moves == inverted(@moves)
 
   Word { moves: List.filled_by(@size(), at => @moves[@size() - 1 - at].inverse()) }
@@ -94,6 +108,10 @@ pub fn Word.substitute<S, T: Key + Copy + Owned, E>(
 
   var word = Word<T>.empty()
   for at, move in @moves {
+    // The prover can find this by itself, but for some types of symbol only by a long search.
+    invariant word.moves
+      == reduced(@moves[..at].flat_map(done => directed(done, image_of(done.symbol()).moves)))
+
     image = image_of(move.symbol())
     proof reduction.reduced_join(
       @moves[..at].flat_map(done => directed(done, image_of(done.symbol()).moves)),
