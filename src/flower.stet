@@ -24,6 +24,7 @@ pub type Flower<S: Key + Copy + Owned> {
 pub fn Flower.of(generators: [Word<S>]) -> Flower<S> {
   claim every generator in generators { leads_to(result.edges, generator.moves, center) }
   claim follows_routes(result.edges, generators, result.routes)
+  claim result.vertex_count <= 1 + generators.sum(generator => generator.moves.size)
 
   var flower = Flower<S> {
     vertex_count: 1,
@@ -33,6 +34,9 @@ pub fn Flower.of(generators: [Word<S>]) -> Flower<S> {
   }
 
   for at, generator in generators {
+    // Each move adds at most one vertex.
+    invariant flower.vertex_count <= 1 + generators[..at].sum(done => done.moves.size)
+
     proof products.generator_meets_start(generators, generator)
     spec before = flower.edges
     flower.add_petal(generator.moves)
@@ -48,12 +52,14 @@ fn Flower.add_petal(edit self, moves: [Move<S>]) {
   proved require routes_meet(@generators, moves, [])
   claim @generators == old @generators
   claim leads_to(@edges, moves, center)
+  claim @vertex_count <= old @vertex_count + moves.size
   claim every edge in old @edges { @edges.has(edge) }
 
   last = moves.last() else return
   var tip = center
   for at, move in moves[..moves.size - 1] {
     invariant @routes[tip] == moves[..at] and @generators == old @generators
+    invariant @vertex_count == old @vertex_count + at
 
     spec before = @edges
     next = @grow(tip, move)
@@ -70,6 +76,7 @@ fn Flower.add_petal(edit self, moves: [Move<S>]) {
 fn Flower.grow(edit self, from: Size, move: Move<S>) -> Size {
   proved require from < @vertex_count
   claim result < @vertex_count and @edges.has(Edge { from, label: move, to: result })
+  claim @vertex_count == old @vertex_count + 1
   claim @routes[result] == (old @routes)[from] + [move] and @generators == old @generators
   claim every edge in old @edges { @edges.has(edge) }
 

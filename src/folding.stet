@@ -15,6 +15,7 @@ pub fn fold<L: Key + Copy + Owned>(vertex_count: Size, edges: [Edge<L>]) -> List
   // package.
   require every edge in edges { edge.from < vertex_count and edge.to < vertex_count }
 
+  claim never panics except [too_many_vertices]
   claim result.size == vertex_count and every vertex, group in result { group <= vertex }
   claim is_folded(edges, result)
 
@@ -25,7 +26,7 @@ pub fn fold<L: Key + Copy + Owned>(vertex_count: Size, edges: [Edge<L>]) -> List
     }
   }
 
-  if vertex_count > max_vertices { panic("too many moves to fold") }
+  if vertex_count > max_vertices { too_many_vertices() }
   var folding = Folding<L> {
     groups: UnionFind.new(),
     exits: List.filled(vertex_count, Map<L, Size>()),
@@ -43,6 +44,9 @@ pub fn fold<L: Key + Copy + Owned>(vertex_count: Size, edges: [Edge<L>]) -> List
 
   folding.groups.labels(vertex_count)
 }
+
+// This has a function to itself, so that claims can allow it and no other panic.
+pub fn too_many_vertices() -> never { panic("too many moves to fold") }
 
 pub spec fn is_graph<L: Key + Copy + Owned>(vertex_count: Int, edges: [Edge<L>]) -> Bool {
   every edge in edges { edge.from < vertex_count and edge.to < vertex_count }
@@ -71,6 +75,7 @@ type Folding<L: Key + Copy + Owned> {
 fn Folding.settle_next(edit self, edges: [Edge<L>]) {
   require not @waiting.is_empty()
   proved require @is_filed(edges) and @loses_no_edge(edges) and @is_forced(edges)
+  claim never panics
   claim @exits.size == old @exits.size
   claim @is_filed(edges) and @loses_no_edge(edges) and @is_forced(edges)
   claim @group_count() < (old self).group_count()
@@ -150,7 +155,8 @@ spec fn Folding.group_count(self) -> Int {
 
 // Every index is in range, and every exit is under its own group and label.
 spec fn Folding.is_filed(self, edges: [Edge<L>]) -> Bool {
-  is_graph(@exits.size, edges)
+  @exits.size <= max_vertices
+    and is_graph(@exits.size, edges)
     and (every vertex in 0..@exits.size { 0 <= @group(vertex) <= vertex })
     and (every index in @waiting { index < edges.size })
     and every group, exits in @exits {

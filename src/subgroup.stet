@@ -26,6 +26,12 @@ pub fn Subgroup.of(generators: [Word<S>]) -> Subgroup<S> {
   claim result.generators == generators
   claim terminates
 
+  // Its only panic is for generators that have billions of moves.
+  claim never panics except [folding.too_many_vertices]
+  claim before folding.too_many_vertices() {
+    generators.sum(generator => generator.moves.size) >= 1 << 32
+  }
+
   petals = Flower.of(generators)
   groups = folding.fold(petals.vertex_count, petals.edges)
   steps = steps_between(groups, petals.edges)
@@ -52,6 +58,7 @@ fn steps_between<S: Key + Copy + Owned>(groups: [Size], edges: [Edge<Move<S>>]) 
 // Says whether some product of the generators and their inverses reduces to the target. Each may be
 // used any number of times, in any order. It takes one lookup for each of the target's moves.
 pub fn Subgroup.has(self, target: Word<S>) -> Bool {
+  claim never panics
   claim result == can_build(@generators, target.moves)
   claim terminates
 
