@@ -34,6 +34,10 @@ pub fn Flower.of(generators: [Word<S>]) -> Flower<S> {
   }
 
   for at, generator in generators {
+    // The petals so far still spell their generators.
+    invariant flower.generators == generators
+      and every done in generators[..at] { leads_to(flower.edges, done.moves, center) }
+
     // Each move adds at most one vertex.
     invariant flower.vertex_count <= 1 + generators[..at].sum(done => done.moves.size)
 
@@ -58,8 +62,11 @@ fn Flower.add_petal(edit self, moves: [Move<S>]) {
   last = moves.last() else return
   var tip = center
   for at, move in moves[..moves.size - 1] {
-    invariant @routes[tip] == moves[..at] and @generators == old @generators
+    invariant tip < @vertex_count and @routes[tip] == moves[..at] and @generators == old @generators
     invariant @vertex_count == old @vertex_count + at
+
+    // The moves so far lead to the tip, and no edge has been lost.
+    invariant leads_to(@edges, moves[..at], tip) and every edge in old @edges { @edges.has(edge) }
 
     spec before = @edges
     next = @grow(tip, move)

@@ -1,6 +1,8 @@
 // Stallings folding. Whenever two edges leave the same vertex with the same label, their far ends
 // are merged, until no label leaves a choice of where to go.
 
+part proofs/folding
+
 import graph { UnionFind }
 
 // The most vertices that a UnionFind can hold. Folding that many would take hundreds of gigabytes.
@@ -86,6 +88,9 @@ fn Folding.settle_next(edit self, edges: [Edge<L>]) {
   from = @groups.find(edge.from)
   twin = @exits[from].get(edge.label) else {
     @exits[from][edge.label] = index
+
+    // Nothing is merged.
+    proof same_groups_same_count(old self, self)
     return
   }
 
@@ -98,7 +103,9 @@ fn Folding.settle_next(edit self, edges: [Edge<L>]) {
   }
 
   prove @is_forced(edges)
-  prove @group_count() == (old self).group_count()
+
+  // Looking a group up changes no group.
+  proof same_groups_same_count(old self, self)
   prove every held in 0..edges.size {
     if held != index and (old self).holds(edges[held], held) { @holds(edges[held], held) }
   }
@@ -106,6 +113,13 @@ fn Folding.settle_next(edit self, edges: [Edge<L>]) {
   prove @holds(edges[twin], twin)
 
   @merge(edge.to, edges[twin].to, edges)
+
+  // A merge never splits a group.
+  prove every a in 0..@exits.size {
+    every b in 0..@exits.size {
+      if (old self).group(a) == (old self).group(b) { @group(a) == @group(b) }
+    }
+  }
 
   // The twin can now stand in for this edge, which needn't be held any longer.
   prove @are_parallel(edges[twin], edge)
@@ -136,11 +150,19 @@ fn Folding.merge(edit self, a: Size, b: Size, edges: [Edge<L>]) {
   }
 
   (first, second) = (@groups.find(a), @groups.find(b))
-  if not @groups.union(a, b) { return }
+  if not @groups.union(a, b) {
+    // They were in one group already.
+    proof same_groups_same_count(old self, self)
+    return
+  }
+
   (kept, gone) = (min(first, second), max(first, second))
   if @exits[gone].size > @exits[kept].size { @exits.swap(kept, gone) }
   @waiting.append(@exits[gone].values())
   @exits[gone] = Map()
+
+  // `gone` named a group, and no longer does.
+  proof one_group_fewer(old self, self, gone)
 }
 
 spec fn Folding.group(self, vertex: Int) -> Int { @groups.smallest_in_set(vertex) }
