@@ -93,6 +93,10 @@ pub fn Word.inverse(self) -> Word<S> {
   claim terminates
   claim result.moves == inverted(@moves)
 
+  // A word times its inverse is empty. An importer can rely on this, but can't see proved.stet.
+  claim reduced(@moves + result.moves).size == 0 and reduced(result.moves + @moves).size == 0
+
+  proof reduction.detour_cancels([], @moves, [])
   Word { moves: List.filled_by(@size(), at => @moves[@size() - 1 - at].inverse()) }
 }
 

@@ -6,6 +6,36 @@ import freegroup { Move, Root, Subgroup, TooLong, Word }
 type Turn = wait | twist(Int)
 data Post { name: Text, height: Int }
 
+// A program with no claims is released without any of the package's proofs. These next functions
+// rely on the package's claims, so that a release has to prove those again for each kind of symbol.
+fn there_and_back<S: Key + Copy + Owned>(word: Word<S>) -> Word<S> {
+  claim never panics
+  claim result.is_empty()
+
+  word.times(word.inverse())
+}
+
+fn cube_root<S: Key + Copy + Owned>(word: Word<S>) -> Word<S>? {
+  claim never panics
+  claim terminates
+
+  word.nth_root(3)
+}
+
+fn is_same_loop<S: Key + Copy + Owned>(word: Word<S>, other: Word<S>) -> Bool {
+  claim never panics
+  claim terminates
+
+  word.is_conjugate_to(other)
+}
+
+fn can_build<S: Key + Copy + Owned>(given: [Word<S>], target: Word<S>) -> Bool {
+  claim terminates
+  claim if result and given.is_empty() { target.is_empty() }
+
+  Subgroup.of(given).has(target)
+}
+
 fn builds<S: Key + Copy + Owned + Shown>(first: S, second: S) -> Bool {
   move = Move<S>.forward(second)
   var word = Word.of([Move<S>.forward(first), move, move.inverse()])
@@ -21,7 +51,7 @@ fn builds<S: Key + Copy + Owned + Shown>(first: S, second: S) -> Bool {
 
 fn multiplies<S: Key + Copy + Owned>(a: Word<S>, b: Word<S>) -> Bool {
   word = a.times(b.inverse())
-  word.times(word.inverse()).is_empty()
+  there_and_back(word).is_empty()
     and word.times(Word.empty()) == word
     and word.substitute(symbol => Word.single(symbol).power(2)) == a.power(2).times(b.power(-2))
 }
@@ -46,18 +76,18 @@ fn finds_roots<S: Key + Copy + Owned>(a: Word<S>, b: Word<S>) -> Bool {
   base = a.conjugated_by(b)
   word = base.power(6)
   word.root() == Root { base, exponent: 6 }
-    and word.nth_root(3) == base.power(2)
+    and cube_root(word) == base.power(2)
     and word.nth_root(4) is none
 }
 
 fn finds_conjugates<S: Key + Copy + Owned>(a: Word<S>, b: Word<S>) -> Bool {
   path = a.times(b).conjugator_to(b.times(a)) else return false
-  a.times(b).conjugated_by(path) == b.times(a) and not a.is_conjugate_to(b)
+  a.times(b).conjugated_by(path) == b.times(a) and not is_same_loop(a, b)
 }
 
 fn folds<S: Key + Copy + Owned>(a: Word<S>, b: Word<S>) -> Bool {
-  built = Subgroup.of([a.times(a), a.times(b)])
-  built.has(a.inverse().times(b)) and not built.has(b)
+  given = [a.times(a), a.times(b)]
+  can_build(given, a.inverse().times(b)) and not can_build(given, b)
 }
 
 fn try_symbols<S: Key + Copy + Owned + Shown>(kind: Str, first: S, second: S) {
