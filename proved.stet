@@ -63,6 +63,21 @@ pub proof fn accepts_just_the_products(given: [Word<Int>], target: Word<Int>) {
   }
 }
 
+// The empty word can be built from any words, and so can each of those words and its inverse.
+pub proof fn accepts_what_it_was_given(given: [Word<Int>], word: Word<Int>) {
+  require word.is_empty() or given.has(word)
+  claim if Subgroup.of(given) returns built { built.has(word) and built.has(word.inverse()) }
+
+  reduction.reduced_stays(word.moves)
+  reduction.reduced_stays(word.inverse().moves)
+  if word.is_empty() {
+    products.route_meets_itself(given, [])
+  } else {
+    products.generator_meets_start(given, word)
+    products.meeting_is_mutual(given, word.moves, [])
+  }
+}
+
 // Generic code is only proved for the types that it's called with, so this calls it all with Text.
 pub fn use_text_symbols(moves: [Move<Text>], exponent: Int) -> Bool {
   word = Word.of(moves).substitute(symbol => Word.single(symbol))

@@ -31,6 +31,9 @@ pub fn Word.conjugator_to(self, other: Word<S>) -> Word<S>? {
     every path: Word<S> { conjugated(@moves, path.moves) != other.moves }
   }
 
+  // From a word to itself, the path is empty.
+  claim if other == self { result is some(path) and path.is_empty() }
+
   (stem, core) = @lasso()
   (other_stem, other_core) = other.lasso()
   prove every path: Word<S> { is_rotation(core, core_of(conjugated(@moves, path.moves))) } by {

@@ -51,7 +51,11 @@ pub fn Word.of(moves: [Move<S>]) -> Word<S> {
 
 pub fn Word.size(self) -> Size { @moves.size }
 
-pub fn Word.is_empty(self) -> Bool { @moves.is_empty() }
+pub fn Word.is_empty(self) -> Bool {
+  claim result == (@moves.size == 0)
+
+  @moves.is_empty()
+}
 
 // Adds a move at the end, or removes the last move if this one undoes it.
 pub fn Word.push(edit self, take move: Move<S>) {

@@ -22,3 +22,7 @@ test "the largest exponents are answered at once" {
   expect word("").power(exponent).is_empty()
   expect word("ab").power(exponent) fails TooLong { .. }
 }
+
+test "a refused power names the limit to raise" {
+  expect "{TooLong { max_size: 5 }}" == "the power would have more moves than max_size, which is 5"
+}

@@ -1,4 +1,6 @@
 import freegroup { Root }
+import sim
+import tasks
 import ./model { Letter }
 import ./notation { word }
 
@@ -20,6 +22,13 @@ test "the empty word has every exponent, and so no highest one" {
 test "a degree has to divide the exponent" {
   expect word("baaaaaaB").nth_root(2) == word("baaaB")
   expect word("baaaaaaB").nth_root(each(4, 12, Int.max_value())) is none
+}
+
+test "a degree below 1 panics, even for the empty word" {
+  sim.allow_panics(1)
+  power = word(each("", "aa"))
+  degree = each(0, -1, -2, Int.min_value())
+  expect tasks.isolated(() => power.nth_root(degree)) fails tasks.StopReport { reason: :panic, .. }
 }
 
 test "every short word agrees with trying each base and exponent" {

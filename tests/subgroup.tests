@@ -47,6 +47,15 @@ test "every pair of short generators accepts just what multiplying out finds" {
   }
 }
 
+test "empty and repeated generators change nothing" (drawn: [List<Letter>; 2]) {
+  (first, second) = (model.spell(drawn[0]), model.spell(drawn[1]))
+  plain = subgroup([first, second])
+  padded = subgroup(["", first, first, "", second, model.undo(first), second, ""])
+  for target in model.words("aAbBcC", 2) + [first, second, second + model.undo(first)] {
+    expect padded.has(word(target)) == plain.has(word(target))
+  }
+}
+
 type Pick = Int where 0 <= it < 3
 
 test "every product is accepted" (drawn: [List<Letter>; 3], factors: List<(Pick, Bool)>) {
