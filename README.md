@@ -25,7 +25,7 @@ fn main() {
 }
 ```
 
-A symbol can be any owned value that can be copied and be a Map's key, such as an Int, a Char, a Text, or your own variant or record. A move is `:forward(symbol)` or `:backward(symbol)`. Words can be compared with `==` and used as keys, and the empty one prints as ε. demo/main.stet is a longer example, which hangs a picture so that it falls if either nail is pulled out.
+A symbol can be any owned value that can be copied and be a Map's key, such as an Int, a Char, a Text, your own variant or record, or a Word. A move is `:forward(symbol)` or `:backward(symbol)`. Words can be compared with `==` and used as keys, and the empty one prints as ε. demo/main.stet is a longer example, which hangs a picture so that it falls if either nail is pulled out.
 
 | Call | What it does |
 |-|-|
@@ -39,7 +39,7 @@ A symbol can be any owned value that can be copied and be a Map's key, such as a
 | `nth_root(degree)` | Returns the word whose `power(degree)` is this one, or none. A degree below 1 panics. |
 | `conjugated_by(path)` | Returns path · word · path⁻¹, which is the same loop started elsewhere. |
 | `is_conjugate_to(word)`, `conjugator_to(word)` | Says whether some path does that to give the other word, or returns such a path. |
-| `Subgroup.of(words)` | Folds the words into a graph, by Stallings' method. |
+| `Subgroup.of(words)` | Folds the words into a graph, by Stallings' method. It may panic if they have 2^32 moves or more in all. |
 | `has(target)` | Says whether the target is a product of a Subgroup's words and their inverses. |
 
 Folding n moves takes O(n log n) steps, and the rest take time in proportion to the moves that they read and write. A million moves fold in about a second and 200 MB.
@@ -48,10 +48,22 @@ Folding n moves takes O(n log n) steps, and the rest take time in proportion to 
 - No stored word has a move next to its own inverse.
 - A word times its inverse is empty. Multiplying by the empty word changes nothing, and nor does regrouping a product.
 - A product, an inverse, a power or a substitution is what's left of writing its moves out and cancelling. A power is refused exactly when that's over `max_size`.
-- A target is accepted exactly when some product of the given words and their inverses reduces to it. The folding and the test always end.
+- A target is accepted exactly when some product of the given words and their inverses reduces to it. So the empty word, the given words and their inverses always are.
 - Every word but the empty one has a root, whose power is that word, and no higher exponent gives it. `nth_root` finds a root exactly when there is one.
-- Two words are called conjugate exactly when some path turns one into the other, and the path that's returned does.
+- Two words are called conjugate exactly when some path turns one into the other, and the path that's returned does. From a word to itself, that path is empty.
+- The calls that make words, find roots or conjugates, fold words or test a target always end, and don't panic. The only exceptions are the two panics in the table, and whatever your closure does in `substitute`.
 
-The proofs are about calls that return. They're checked for Int and Text symbols, and those of `substitute` only for the closures in proved.stet and the demo.
+### Where the proofs stop
+- They assume that memory doesn't run out, and that the claims of Stet's std and graph packages hold.
+- Generic code is proved for one type at a time. Here that's Int, Char, Text, `Word<Text>`, and the sample variant and record in test/symbols.stet. The laws in proved.stet, such as those on regrouping and on multiplying by the empty word, are only proved for Int. To have a call's claims proved for your own symbols, put a claim that relies on them on your own function, as test/symbols.stet does.
+- The result of `substitute` is only proved for closures that this project passes, and that edit nothing and use no ports. That it ends without a panic is only proved for the closure in proved.stet's `replace_symbol`.
 
-Printing is only tested, and speed is only measured (test/large.stet). The tests also compare the calls with a slow model that works on text. Some indexes are checked at run time, and so is a fold's limit of 2^32 vertices, which is about one for each move.
+`stet add` still lists the package's panics, run-time checks and two loops, since it doesn't read the claims that rule them out. The degree of `nth_root` and the size of a fold are the only checks that a caller can make fail.
+
+## What's only tested
+- `substitute` calls its closure once for each move, in order, and stops at the first failure.
+- Words and failures print as they should.
+- A program that adds the package can be released and run. test/importer.sh tries the example above, and a program that makes every call with each of those six types of symbol.
+- Words of a million moves work. test/large.stet prints its timings, but only a quadratic slowdown would make it fail, by running out of time. Memory is only measured by hand.
+
+The tests also compare the calls with a slow model that works on text.
