@@ -8,8 +8,6 @@ import ./src/reduction
 pub proof fn inverse_undoes(word: Word<Int>) {
   claim word.times(word.inverse()).is_empty()
   claim word.inverse().times(word).is_empty()
-
-  reduction.detour_cancels([], word.moves, [])
 }
 
 pub proof fn empty_changes_nothing(word: Word<Int>) {
@@ -71,6 +69,7 @@ pub proof fn accepts_what_it_was_given(given: [Word<Int>], word: Word<Int>) {
   reduction.reduced_stays(word.moves)
   reduction.reduced_stays(word.inverse().moves)
   if word.is_empty() {
+    // It's the product of no factors.
     products.route_meets_itself(given, [])
   } else {
     products.generator_meets_start(given, word)

@@ -32,7 +32,6 @@ proof fn conjugations_chain<S: Key + Copy + Owned>(
 proof fn path_may_be_reduced<S: Key + Copy + Owned>(moves: [Move<S>], path: [Move<S>]) {
   claim conjugated(moves, reduced(path)) == conjugated(moves, path)
 
-  reduction.reduced_join(path, moves + inverted(path))
   reduction.reduced_join(reduced(path) + moves, inverted(path))
   reduction.inverted_reduced(path)
 }

@@ -6,12 +6,6 @@ proof fn same_groups_same_count<L: Key + Copy + Owned>(before: Folding<L>, after
   require after.exits.size == before.exits.size
   require every vertex in 0..before.exits.size { after.group(vertex) == before.group(vertex) }
   claim after.group_count() == before.group_count()
-
-  count_same(
-    range_list(0, before.exits.size),
-    vertex => before.group(vertex) == vertex,
-    vertex => after.group(vertex) == vertex,
-  )
 }
 
 proof fn one_group_fewer<L: Key + Copy + Owned>(before: Folding<L>, after: Folding<L>, gone: Size) {
