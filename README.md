@@ -54,7 +54,7 @@ Folding n moves takes O(n log n) steps, and the rest take time in proportion to 
 - The calls that make words, find roots or conjugates, fold words or test a target always end, and don't panic. The only exceptions are the two panics in the table, and whatever your closure does in `substitute`.
 
 ### Where the proofs stop
-- They assume that memory doesn't run out, and that the claims of Stet's std and graph packages hold.
+- They assume that the claims of Stet's std and graph packages hold, and that memory doesn't run out. That includes the room in a Map, which a fold of 2^31 moves could fill.
 - Generic code is proved for one type at a time. Here that's Int, Char, Text, `Word<Text>`, and the sample variant and record in test/symbols.stet. The laws in proved.stet, such as those on regrouping and on multiplying by the empty word, are only proved for Int. To have a call's claims proved for your own symbols, put a claim that relies on them on your own function, as test/symbols.stet does.
 - The result of `substitute` is only proved for closures that this project passes, and that edit nothing and use no ports. That it ends without a panic is only proved for the closure in proved.stet's `replace_symbol`.
 
@@ -64,6 +64,6 @@ Folding n moves takes O(n log n) steps, and the rest take time in proportion to 
 - `substitute` calls its closure once for each move, in order, and stops at the first failure.
 - Words and failures print as they should.
 - A program that adds the package can be released and run. test/importer.sh tries the example above, and a program that makes every call with each of those six types of symbol.
-- Words of a million moves work. test/large.stet prints its timings, but only a quadratic slowdown would make it fail, by running out of time. Memory is only measured by hand.
+- Words of a million moves don't take too long. test/large.stet prints its timings, but its only limit is a script's ten minutes, which catches a quadratic method and not a small slowdown. Memory is only measured by hand.
 
 The tests also compare the calls with a slow model that works on text.
