@@ -27,3 +27,13 @@ release_and_run readme "$example" "$promised"
 
 symbols=$(sed 's|^import freegroup |import local/freegroup |' test/symbols.stet)
 release_and_run symbols "$symbols" "$(printf '%s\n' Int Char Text variant record word)"
+
+# A program that folds words can still rely on the other calls to end.
+release_and_run ends 'must terminate
+
+import local/freegroup { Subgroup, Word }
+
+fn main() {
+  square = Word<Int>.single(1).power(2)
+  if square.root() is some(root) { Console.print("{Subgroup.of([square]).has(root.base)}") }
+}' false
