@@ -1,6 +1,8 @@
 // Makes every public call with each kind of symbol, since generic code is checked again for each
 // type that it's given. test/importer.sh also releases this as a program of its own.
 
+must terminate
+
 import freegroup { Move, Root, Subgroup, TooLong, Word }
 
 type Turn = wait | twist(Int)
