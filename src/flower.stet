@@ -19,7 +19,11 @@ pub type Flower<S: Key + Copy + Owned> {
 }
   claim center < @vertex_count and folding.is_graph(@vertex_count, @edges)
   claim is_two_way(@edges)
-  claim @routes.size == @vertex_count and follows_routes(@edges, @generators, @routes)
+  claim @routes.size == @vertex_count
+
+// As a claim on the type, this would need a `proved require` of `routes_meet` on the methods. An
+// importer can't show that one returns, and would then use none of our claims for its `must` lines.
+spec fn Flower.is_on_route(self) -> Bool { follows_routes(@edges, @generators, @routes) }
 
 pub fn Flower.of(generators: [Word<S>]) -> Flower<S> {
   claim every generator in generators { leads_to(result.edges, generator.moves, center) }
@@ -38,6 +42,8 @@ pub fn Flower.of(generators: [Word<S>]) -> Flower<S> {
     invariant flower.generators == generators
       and every done in generators[..at] { leads_to(flower.edges, done.moves, center) }
 
+    invariant flower.is_on_route()
+
     // Each move adds at most one vertex.
     invariant flower.vertex_count <= 1 + generators[..at].sum(done => done.moves.size)
 
@@ -53,7 +59,7 @@ pub fn Flower.of(generators: [Word<S>]) -> Flower<S> {
 }
 
 fn Flower.add_petal(edit self, moves: [Move<S>]) {
-  proved require routes_meet(@generators, moves, [])
+  claim if (old self).is_on_route() and routes_meet(@generators, moves, []) { @is_on_route() }
   claim @generators == old @generators
   claim leads_to(@edges, moves, center)
   claim @vertex_count <= old @vertex_count + moves.size
@@ -62,7 +68,8 @@ fn Flower.add_petal(edit self, moves: [Move<S>]) {
   last = moves.last() else return
   var tip = center
   for at, move in moves[..moves.size - 1] {
-    invariant tip < @vertex_count and @routes[tip] == moves[..at] and @generators == old @generators
+    invariant tip < @vertex_count and @generators == old @generators
+    invariant if (old self).is_on_route() { @is_on_route() and @routes[tip] == moves[..at] }
     invariant @vertex_count == old @vertex_count + at
 
     // The moves so far lead to the tip, and no edge has been lost.
@@ -82,6 +89,7 @@ fn Flower.add_petal(edit self, moves: [Move<S>]) {
 // Adds a vertex that the move leads to, and returns it.
 fn Flower.grow(edit self, from: Size, move: Move<S>) -> Size {
   proved require from < @vertex_count
+  claim if (old self).is_on_route() { @is_on_route() }
   claim result < @vertex_count and @edges.has(Edge { from, label: move, to: result })
   claim @vertex_count == old @vertex_count + 1
   claim @routes[result] == (old @routes)[from] + [move] and @generators == old @generators
@@ -98,9 +106,14 @@ fn Flower.grow(edit self, from: Size, move: Move<S>) -> Size {
 // An edge can also be followed backward, by the inverse move.
 fn Flower.link(edit self, from: Size, move: Move<S>, to: Size) {
   proved require from < @vertex_count and to < @vertex_count
-  proved require routes_meet(@generators, @routes[from] + [move], @routes[to])
 
-  proof products.step_back_meets(@generators, @routes[from], move, @routes[to])
+  spec ends_meet = routes_meet(old @generators, (old @routes)[from] + [move], (old @routes)[to])
+  claim if (old self).is_on_route() and ends_meet { @is_on_route() }
+
+  proof if ends_meet {
+    products.step_back_meets(@generators, @routes[from], move, @routes[to])
+  }
+
   @edges.push(Edge { from, label: move, to })
   @edges.push(Edge { from: to, label: move.inverse(), to: from })
 }
