@@ -37,3 +37,13 @@ fn main() {
   square = Word<Int>.single(1).power(2)
   if square.root() is some(root) { Console.print("{Subgroup.of([square]).has(root.base)}") }
 }' false
+
+# A program that can't risk a panic can still fold words.
+release_and_run safe 'must not panic
+
+import local/freegroup { Subgroup, Word }
+
+fn main() {
+  word = Word<Int>.single(1)
+  Console.print("{Subgroup.of([word]).has(word)}")
+}' true
