@@ -1,12 +1,15 @@
 // Makes every public call with each kind of symbol, since generic code is checked again for each
 // type that it's given. test/importer.sh also releases this as a program of its own.
 
+must not panic
 must terminate
 
 import freegroup { Move, Root, Subgroup, TooLong, Word }
 
 type Turn = wait | twist(Int)
 data Post { name: Text, height: Int }
+
+data Wrong { kind: Text, what: Text }
 
 // A program with no claims is released without any of the package's proofs. These next functions
 // rely on the package's claims, so that a release has to prove those again for each kind of symbol.
@@ -32,6 +35,7 @@ fn is_same_loop<S: Key + Copy + Owned>(word: Word<S>, other: Word<S>) -> Bool {
 }
 
 fn can_build<S: Key + Copy + Owned>(given: [Word<S>], target: Word<S>) -> Bool {
+  claim never panics
   claim terminates
   claim if result and given.is_empty() { target.is_empty() }
 
@@ -94,13 +98,13 @@ fn folds<S: Key + Copy + Owned>(a: Word<S>, b: Word<S>) -> Bool {
 
 fn try_symbols<S: Key + Copy + Owned + Shown>(kind: Str, first: S, second: S) {
   (a, b) = (Word.single(first), Word.single(second))
-  if not builds(first, second) { panic("{kind}: a wrong word") }
-  if not multiplies(a, b) { panic("{kind}: a wrong product") }
-  if not asks_in_order(first, second) { panic("{kind}: a wrong call of the closure") }
-  if not refuses_long_power(a) { panic("{kind}: a power over its limit") }
-  if not finds_roots(a, b) { panic("{kind}: a wrong root") }
-  if not finds_conjugates(a, b) { panic("{kind}: a wrong conjugate") }
-  if not folds(a, b) { panic("{kind}: a wrong subgroup") }
+  if not builds(first, second) { fail Wrong { kind, what: "word" } }
+  if not multiplies(a, b) { fail Wrong { kind, what: "product" } }
+  if not asks_in_order(first, second) { fail Wrong { kind, what: "call of the closure" } }
+  if not refuses_long_power(a) { fail Wrong { kind, what: "limit on a power" } }
+  if not finds_roots(a, b) { fail Wrong { kind, what: "root" } }
+  if not finds_conjugates(a, b) { fail Wrong { kind, what: "conjugate" } }
+  if not folds(a, b) { fail Wrong { kind, what: "subgroup" } }
   Console.print(kind)
 }
 
