@@ -39,7 +39,7 @@ A symbol can be any owned value that can be copied and be a Map's key, such as a
 | `nth_root(degree)` | Returns the word whose `power(degree)` is this one, or none. A degree below 1 panics. |
 | `conjugated_by(path)` | Returns path · word · path⁻¹, which is the same loop started elsewhere. |
 | `is_conjugate_to(word)`, `conjugator_to(word)` | Says whether some path does that to give the other word, or returns such a path. |
-| `Subgroup.of(words)` | Folds the words into a graph, by Stallings' method. It may panic if they have 2^32 moves or more in all. |
+| `Subgroup.of(words)` | Folds the words into a graph, by Stallings' method. |
 | `has(target)` | Says whether the target is a product of a Subgroup's words and their inverses. |
 
 Folding n moves takes O(n log n) steps, and the rest take time in proportion to the moves that they read and write. A million moves fold in about a second and 200 MB.
@@ -51,14 +51,14 @@ Folding n moves takes O(n log n) steps, and the rest take time in proportion to 
 - A target is accepted exactly when some product of the given words and their inverses reduces to it. So the empty word, the given words and their inverses always are.
 - Every word but the empty one has a root, whose power is that word, and no higher exponent gives it. `nth_root` finds a root exactly when there is one.
 - Two words are called conjugate exactly when some path turns one into the other, and the path that's returned does. From a word to itself, that path is empty.
-- The calls that make words, find roots or conjugates, fold words or test a target always end, and don't panic. The only exceptions are the two panics in the table, and whatever your closure does in `substitute`.
+- The calls that make words, find roots or conjugates, fold words or test a target always end, and don't panic. The only exceptions are a degree below 1 in `nth_root`, and whatever your closure does in `substitute`. So a program can make them under `must not panic` and `must terminate`.
 
 ### Where the proofs stop
-- They assume that the claims of Stet's std and graph packages hold, and that memory doesn't run out. That includes the room in a Map, which a fold of 2^31 moves could fill.
+- They assume that the claims of Stet's std and graph packages hold, and that memory doesn't run out. A fold of 2^31 moves or more can fill its tables, and then stops as if memory had run out.
 - Generic code is proved for one type at a time. Here that's Int, Char, Text, `Word<Text>`, and the sample variant and record in test/symbols.stet. The laws in proved.stet, such as those on regrouping and on multiplying by the empty word, are only proved for Int. To have a call's claims proved for your own symbols, put a claim that relies on them on your own function, as test/symbols.stet does.
 - The result of `substitute` is only proved for closures that this project passes, and that edit nothing and use no ports. That it ends without a panic is only proved for the closure in proved.stet's `replace_symbol`.
 
-`stet add` still lists the package's panics, run-time checks and two loops, since it doesn't read the claims that rule them out. The degree of `nth_root` and the size of a fold are the only checks that a caller can make fail.
+`stet add` still lists the package's panics, run-time checks and two loops, since it doesn't read the claims that rule them out. The degree of `nth_root` is the only check that a caller can make fail.
 
 ## What's only tested
 - `substitute` calls its closure once for each move, in order, and stops at the first failure.

@@ -25,6 +25,9 @@ pub type Flower<S: Key + Copy + Owned> {
 // importer can't show that one returns, and would then use none of our claims for its `must` lines.
 spec fn Flower.is_on_route(self) -> Bool { follows_routes(@edges, @generators, @routes) }
 
+// Each vertex but the center came with an edge, so their count can't overflow.
+spec fn Flower.has_few_vertices(self) -> Bool { @vertex_count <= @edges.size + 1 }
+
 pub fn Flower.of(generators: [Word<S>]) -> Flower<S> {
   claim every generator in generators { leads_to(result.edges, generator.moves, center) }
   claim follows_routes(result.edges, generators, result.routes)
@@ -59,6 +62,8 @@ pub fn Flower.of(generators: [Word<S>]) -> Flower<S> {
 }
 
 fn Flower.add_petal(edit self, moves: [Move<S>]) {
+  proved require @has_few_vertices()
+  claim @has_few_vertices()
   claim if (old self).is_on_route() and routes_meet(@generators, moves, []) { @is_on_route() }
   claim @generators == old @generators
   claim leads_to(@edges, moves, center)
@@ -88,7 +93,8 @@ fn Flower.add_petal(edit self, moves: [Move<S>]) {
 
 // Adds a vertex that the move leads to, and returns it.
 fn Flower.grow(edit self, from: Size, move: Move<S>) -> Size {
-  proved require from < @vertex_count
+  proved require from < @vertex_count and @has_few_vertices()
+  claim @has_few_vertices()
   claim if (old self).is_on_route() { @is_on_route() }
   claim result < @vertex_count and @edges.has(Edge { from, label: move, to: result })
   claim @vertex_count == old @vertex_count + 1

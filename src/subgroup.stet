@@ -23,16 +23,18 @@ pub type Subgroup<S: Key + Copy + Owned> {
 // Folds the generators into a graph, which can then be asked about any number of targets. For n
 // moves in all, that takes O(n log n) steps.
 pub fn Subgroup.of(generators: [Word<S>]) -> Subgroup<S> {
-  claim result.generators == generators
+  claim never panics
   claim terminates
+  claim result.generators == generators
 
-  // Its only panic is for generators that have billions of moves.
-  claim never panics except [folding.too_many_vertices]
+  // It only runs out of numbers for its vertices if the generators have billions of moves.
   claim before folding.too_many_vertices() {
     generators.sum(generator => generator.moves.size) >= 1 << 32
   }
 
   petals = Flower.of(generators)
+
+  // allow(slow-guard): It's one pass over the edges.
   groups = folding.fold(petals.vertex_count, petals.edges)
   steps = steps_between(groups, petals.edges)
   prove every generator in generators { walk(steps, center, generator.moves) == center } by {
