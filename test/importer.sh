@@ -47,3 +47,19 @@ fn main() {
   word = Word<Int>.single(1)
   Console.print("{Subgroup.of([word]).has(word)}")
 }' true
+
+# A symbol can hold a word of its own kind, in a program that has a claim about something else.
+release_and_run group 'import local/freegroup { Word }
+
+type Step = hop | group(Word<Step>)
+
+fn twice(count: u8) -> Int {
+  claim result >= count
+
+  2 * Int(count)
+}
+
+fn main() {
+  hops = Word.single(Step.hop).power(twice(1))
+  Console.print("{Word.single(Step.group(hops)).power(3).root()?.exponent else 0}")
+}' 3
