@@ -28,6 +28,21 @@ release_and_run readme "$example" "$promised"
 symbols=$(sed 's|^import freegroup |import local/freegroup |' test/symbols.stet)
 release_and_run symbols "$symbols" "$(printf '%s\n' Int Char Text variant record word)"
 
+# The same calls, with symbols that hold themselves. Comparing those can run out of stack, so they
+# can't be in test/symbols.stet, and its lines about panics have to allow that.
+calls=$(printf '%s\n' "$symbols" |
+  sed '/^must not panic$/d; s/claim never panics$/& except ["deep values"]/; /^fn main/,$d')
+release_and_run nested "$calls"'
+
+type Tree = leaf(Turn) | fork(List<Tree>)
+type Step = visit(Post) | group(Word<Step>)
+
+fn main() {
+  try_symbols<Tree>("tree", :leaf(:wait), :fork([:leaf(:wait)]))
+  visit = Step.visit(Post { name: "oak", height: 9 })
+  try_symbols<Step>("step", visit, :group(Word.single(visit)))
+}' "$(printf '%s\n' tree step)"
+
 # A program that folds words can still rely on the other calls to end.
 release_and_run ends 'must terminate
 
