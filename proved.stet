@@ -4,6 +4,11 @@ import ./freegroup { Move, Subgroup, Word }
 import ./src/products
 import ./src/reduction
 
+// No stored word has a move next to its own inverse.
+pub proof fn nothing_is_left_to_cancel(word: Word<Int>) {
+  claim every i in 1..word.moves.size { word.moves[i] != word.moves[i - 1].inverse() }
+}
+
 // A word times its inverse is empty, in either order.
 pub proof fn inverse_undoes(word: Word<Int>) {
   claim word.times(word.inverse()).is_empty()

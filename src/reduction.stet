@@ -39,7 +39,16 @@ pub fn Move.undoes(self, other: Move<S>) -> Bool {
 
 // No move is next to its own inverse.
 pub spec fn is_reduced<S: Key + Copy + Owned>(moves: [Move<S>]) -> Bool {
-  every i in 1..moves.size { moves[i] != moves[i - 1].inverse() }
+  every i in 1..moves.size { not are_opposite(moves[i], moves[i - 1]) }
+}
+
+// This mustn't build a move, as `inverse` does. If a symbol holds a Word, that move would have to
+// be shown to meet Word's claim, which is the very thing that's being defined.
+spec fn are_opposite<S: Key + Copy + Owned>(a: Move<S>, b: Move<S>) -> Bool {
+  match a {
+    :forward(symbol) => b is :backward(other) and other == symbol
+    :backward(symbol) => b is :forward(other) and other == symbol
+  }
 }
 
 // What's left once every move that follows its inverse has disappeared along with it.
