@@ -55,7 +55,7 @@ Folding n moves takes O(n log n) steps, and the rest take time in proportion to 
 
 ### Where the proofs stop
 - They assume that the claims of Stet's std and graph packages hold, and that memory doesn't run out. A fold of 2^31 moves or more can fill its tables, and then stops as if memory had run out.
-- Generic code is proved for one type at a time. Here that's Int, Char, Text, `Word<Text>`, and the sample variant and record in test/symbols.stet. The laws in proved.stet, such as those on regrouping and on multiplying by the empty word, are only proved for Int. To have a call's claims proved for your own symbols, put a claim that relies on them on your own function, as test/symbols.stet does.
+- Generic code is proved for one type at a time. Here that's Int, Char, Text, `Word<Text>`, and the sample variant and record in test/symbols.stet. To have a call's claims proved for your own symbols, put a claim that relies on them on your own function, as test/symbols.stet does. Your proofs can't cite the laws in proved.stet, such as the one on regrouping.
 - The result of `substitute` is only proved for closures that this project passes, and that edit nothing and use no ports. That it ends without a panic is only proved for the closure in proved.stet's `replace_symbol`.
 
 `stet add` still lists the package's panics, run-time checks and two loops, since it doesn't read the claims that rule them out. The degree of `nth_root` is the only check that a caller can make fail.

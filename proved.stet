@@ -5,36 +5,36 @@ import ./src/products
 import ./src/reduction
 
 // No stored word has a move next to its own inverse.
-pub proof fn nothing_is_left_to_cancel(word: Word<Int>) {
+pub proof fn nothing_is_left_to_cancel<S: Key + Copy + Owned>(word: Word<S>) {
   claim every i in 1..word.moves.size { word.moves[i] != word.moves[i - 1].inverse() }
 }
 
 // A word times its inverse is empty, in either order.
-pub proof fn inverse_undoes(word: Word<Int>) {
+pub proof fn inverse_undoes<S: Key + Copy + Owned>(word: Word<S>) {
   claim word.times(word.inverse()).is_empty()
   claim word.inverse().times(word).is_empty()
 }
 
-pub proof fn empty_changes_nothing(word: Word<Int>) {
+pub proof fn empty_changes_nothing<S: Key + Copy + Owned>(word: Word<S>) {
   claim word.times(Word.empty()) == word
-  claim Word<Int>.empty().times(word) == word
+  claim Word<S>.empty().times(word) == word
 
   reduction.reduced_stays(word.moves)
 }
 
-pub proof fn grouping_is_ignored(a: Word<Int>, b: Word<Int>, c: Word<Int>) {
+pub proof fn grouping_is_ignored<S: Key + Copy + Owned>(a: Word<S>, b: Word<S>, c: Word<S>) {
   claim a.times(b).times(c) == a.times(b.times(c))
 
   reduction.reduced_join(a.moves, b.moves + c.moves)
 }
 
 // A move followed by its undoing disappears, wherever it is.
-pub proof fn pair_disappears(a: [Move<Int>], move: Move<Int>, b: [Move<Int>]) {
+pub proof fn pair_disappears<S: Key + Copy + Owned>(a: [Move<S>], move: Move<S>, b: [Move<S>]) {
   claim reduction.reduced(a + [move, move.inverse()] + b) == reduction.reduced(a + b)
 }
 
 // Nothing else does.
-pub proof fn other_moves_stay(moves: [Move<Int>]) {
+pub proof fn other_moves_stay<S: Key + Copy + Owned>(moves: [Move<S>]) {
   require every i in 1..moves.size { not moves[i].undoes(moves[i - 1]) }
   claim Word.of(moves).moves == moves
 
@@ -42,11 +42,11 @@ pub proof fn other_moves_stay(moves: [Move<Int>]) {
 }
 
 // The claims call `Move.inverse` and `Move.symbol`, so this says what those have to be.
-pub proof fn moves_have_two_directions(symbol: Int) {
-  claim Move<Int>.forward(symbol).inverse() == :backward(symbol)
-  claim Move<Int>.backward(symbol).inverse() == :forward(symbol)
-  claim Move<Int>.forward(symbol).symbol() == symbol
-  claim Move<Int>.backward(symbol).symbol() == symbol
+pub proof fn moves_have_two_directions<S: Key + Copy + Owned>(symbol: S) {
+  claim Move<S>.forward(symbol).inverse() == :backward(symbol)
+  claim Move<S>.backward(symbol).inverse() == :forward(symbol)
+  claim Move<S>.forward(symbol).symbol() == symbol
+  claim Move<S>.backward(symbol).symbol() == symbol
 }
 
 // A function that takes a closure is only proved if something calls it.
@@ -60,14 +60,14 @@ pub fn replace_symbol(word: Word<Int>, replaced: Int, image: Word<Int>) -> Word<
 
 // A target is accepted exactly when some product of the given words and their inverses reduces to
 // it.
-pub proof fn accepts_just_the_products(given: [Word<Int>], target: Word<Int>) {
+pub proof fn accepts_just_the_products<S: Key + Copy + Owned>(given: [Word<S>], target: Word<S>) {
   claim if Subgroup.of(given) returns built {
     built.has(target) == products.can_build(given, target.moves)
   }
 }
 
 // The empty word can be built from any words, and so can each of those words and its inverse.
-pub proof fn accepts_what_it_was_given(given: [Word<Int>], word: Word<Int>) {
+pub proof fn accepts_what_it_was_given<S: Key + Copy + Owned>(given: [Word<S>], word: Word<S>) {
   require word.is_empty() or given.has(word)
   claim if Subgroup.of(given) returns built { built.has(word) and built.has(word.inverse()) }
 
@@ -87,4 +87,34 @@ pub fn use_text_symbols(moves: [Move<Text>], exponent: Int) -> Bool {
   word = Word.of(moves).substitute(symbol => Word.single(symbol))
   other = word.power(exponent).conjugated_by(word)
   word.is_conjugate_to(other) and word.nth_root(2) is none and Subgroup.of([word]).has(other)
+}
+
+// A generic law is proved for each type that it's cited with, so cite each new law here.
+proof fn all_laws<S: Key + Copy + Owned>(word: Word<S>, symbol: S) {
+  nothing_is_left_to_cancel(word)
+  inverse_undoes(word)
+  empty_changes_nothing(word)
+  grouping_is_ignored(word, word, word)
+  pair_disappears(word.moves, Move<S>.forward(symbol), word.moves)
+  other_moves_stay(word.moves)
+  moves_have_two_directions(symbol)
+  accepts_just_the_products([word], word)
+  accepts_what_it_was_given([word], word)
+}
+
+// These are the samples that test/symbols.stet has too.
+pub type Turn = wait | twist(Int)
+pub data Post { name: Text, height: Int }
+
+// No proof needs these steps, so `stet prove --prune` may delete them. Keep them, or the laws would
+// only be proved for Int.
+pub fn laws_hold_for_each_kind(number: Int, letter: Char, text: Text, turn: Turn, post: Post) {
+  claim terminates
+
+  proof all_laws(Word.single(number), number)
+  proof all_laws(Word.single(letter), letter)
+  proof all_laws(Word.single(text), text)
+  proof all_laws(Word.single(turn), turn)
+  proof all_laws(Word.single(post), post)
+  proof all_laws(Word.single(Word.single(text)), Word.single(text))
 }
