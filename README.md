@@ -42,7 +42,7 @@ A symbol can be any owned value that can be copied and be a Map's key, such as a
 | `Subgroup.of(words)` | Folds the words into a graph, by Stallings' method. |
 | `has(target)` | Says whether the target is a product of a Subgroup's words and their inverses. |
 
-Folding n moves takes O(n log n) steps, and the rest take time in proportion to the moves that they read and write. A million moves fold in about a second and 200 MB.
+Folding n moves takes O(n log n) steps, and the rest take time in proportion to the moves that they read and write. A million moves fold in about a second and 200 MB, or 400 MB if their symbols are short Texts.
 
 ## What's proved
 - No stored word has a move next to its own inverse.
@@ -64,6 +64,6 @@ Folding n moves takes O(n log n) steps, and the rest take time in proportion to 
 - `substitute` calls its closure once for each move, in order, and stops at the first failure.
 - Words and failures print as they should.
 - A program that adds the package can be released and run. test/importer.sh tries the example above, and a program that makes every call with each of those six types of symbol.
-- Words of a million moves don't take too long. test/large.stet prints its timings, but its only limit is a script's ten minutes, which catches a quadratic method and not a small slowdown. Memory is only measured by hand.
+- Words of a million moves don't take too long. test/large.stet prints its timings, and allows 30 s for each group of calls, which takes under a second. That catches a quadratic method, and not a small slowdown. Memory is only measured by hand.
 
 The tests also compare the calls with a slow model that works on text.

@@ -1,10 +1,13 @@
 // Runs each call on words of about a million moves, in shapes that would take a quadratic method
-// hours, and prints how long each group of calls took.
+// hours. It prints how long each group of calls took, and fails if that's too long.
 
 import freegroup { Subgroup, Word }
 import random
 
 const size = 1_000_000
+
+// The slowest case takes about half a second, so this leaves room for a slow or busy machine.
+const time_limit = 30s
 
 fn symbol(number: Int) -> Word<Int> { Word.single(number) }
 
@@ -58,17 +61,36 @@ fn folds_many_symbols() -> Bool {
   built.has(symbol(0).times(symbol(size / 2).inverse())) and not built.has(symbol(0))
 }
 
+// Each merge leads to the next, all the way along two stems.
+fn folds_long_stems() -> Bool {
+  stem = symbol(0).power(size / 4)
+  built = Subgroup.of([symbol(1).conjugated_by(stem), symbol(2).conjugated_by(stem)])
+  built.has(symbol(1).times(symbol(2)).conjugated_by(stem)) and not built.has(symbol(1))
+}
+
+// If `times` copied a word that its caller has finished with, this would be quadratic.
+fn multiplies_one_at_a_time() -> Bool {
+  var word = Word<Int>.empty()
+  for number in 0..size { word = word.times(symbol(number)) }
+
+  word.size() == size
+}
+
 fn time_case<E>(name: Str, is_right: fn() -> Bool fails E) {
   start = Clock.monotonic()
   if not is_right() { panic("a wrong answer in: {name}") }
-  Console.print("{name}: {(Clock.monotonic() - start).ms()} ms")
+  taken = Clock.monotonic() - start
+  Console.print("{name}: {taken.ms()} ms")
+  if taken > time_limit { panic("too slow: {name}") }
 }
 
 fn main() {
   time_case("cancelling and substituting", cancels_and_substitutes)
+  time_case("multiplying one at a time", multiplies_one_at_a_time)
   time_case("roots and conjugacy", tells_near_repeats_apart)
   time_case("long roots", finds_long_roots)
   time_case("folding to one vertex", folds_to_one_vertex)
   time_case("folding hardly at all", folds_hardly_at_all)
   time_case("folding many symbols", folds_many_symbols)
+  time_case("folding long stems", folds_long_stems)
 }
