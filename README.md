@@ -25,7 +25,7 @@ fn main() {
 }
 ```
 
-A symbol can be any owned value that can be copied and be a Map's key, such as an Int, a Char, a Text, your own variant or record, or a Word. A move is `:forward(symbol)` or `:backward(symbol)`. Words can be compared with `==` and used as keys, and the empty one prints as ε. demo/main.stet is a longer example, which hangs a picture so that it falls if either nail is pulled out.
+A symbol can be any owned value that can be copied and be a Map's key, such as an Int, a Char, a Text, your own variant or record, or a Word. It may be recursive, and even hold a word of its own kind. A move is `:forward(symbol)` or `:backward(symbol)`. Words can be compared with `==` and used as keys, and the empty one prints as ε. Symbols print as they are, so if one has a space or is itself a word, different words can print alike. demo/main.stet is a longer example, which hangs a picture so that it falls if either nail is pulled out.
 
 | Call | What it does |
 |-|-|
@@ -51,19 +51,20 @@ Folding n moves takes O(n log n) steps, and the rest take time in proportion to 
 - A target is accepted exactly when some product of the given words and their inverses reduces to it. So the empty word, the given words and their inverses always are.
 - Every word but the empty one has a root, whose power is that word, and no higher exponent gives it. `nth_root` finds a root exactly when there is one.
 - Two words are called conjugate exactly when some path turns one into the other, and the path that's returned does. From a word to itself, that path is empty.
-- The calls that make words, find roots or conjugates, fold words or test a target always end, and don't panic. The only exceptions are a degree below 1 in `nth_root`, and whatever your closure does in `substitute`. So a program can make them under `must not panic` and `must terminate`.
+- The calls that make words, find roots or conjugates, fold words or test a target always end, and don't panic. The only exceptions are a degree below 1 in `nth_root`, whatever your closure does in `substitute`, and recursive symbols, as described below.
 
 ### Where the proofs stop
 - They assume that the claims of Stet's std and graph packages hold, and that memory doesn't run out. A fold of 2^31 moves or more can fill its tables, and then stops as if memory had run out.
 - Generic code is proved for one type at a time. Here that's Int, Char, Text, `Word<Text>`, and the sample variant and record in test/symbols.stet. To have a call's claims proved for your own symbols, put a claim that relies on them on your own function, as test/symbols.stet does. Your proofs can't cite the laws in proved.stet, such as the one on regrouping.
+- Comparing recursive symbols can run out of stack, if they're very deep. So with those, `must not panic` is refused, and your `never panics` needs `except ["deep values"]`.
 - The result of `substitute` is only proved for closures that this project passes, and that edit nothing and use no ports. That it ends without a panic is only proved for the closure in proved.stet's `replace_symbol`.
 
 `stet add` still lists the package's panics, run-time checks and two loops, since it doesn't read the claims that rule them out. The degree of `nth_root` is the only check that a caller can make fail.
 
 ## What's only tested
 - `substitute` calls its closure once for each move, in order, and stops at the first failure.
-- Words and failures print as they should.
-- A program that adds the package can be released and run. test/importer.sh tries the example above, and a program that makes every call with each of those six types of symbol.
+- Words and failures print as described.
+- A program that adds the package can be released and run. test/importer.sh tries the example above, a program that makes every call with each of those six types of symbol under `must not panic` and `must terminate`, and one that makes them with recursive symbols.
 - Words of a million moves don't take too long. test/large.stet prints its timings, and allows 30 s for each group of calls, which takes under a second. That catches a quadratic method, and not a small slowdown. Memory is only measured by hand.
 
 The tests also compare the calls with a slow model that works on text.

@@ -38,6 +38,12 @@ test "a word prints its moves" {
   expect "{word("")}" == "ε"
 }
 
+// Whether this should change is an open question in NOTES.md.
+test "a symbol prints as it is, so different words can print alike" {
+  expect "{Word.single(word("ab")).inverse()}" == "a b⁻¹"
+  expect "{Word.single(word("aB"))}" == "a b⁻¹"
+}
+
 test "a product cancels where its words meet" {
   expect word("abc").times(word("CBa")) == word("aa")
   expect word("a").times(word("b")) != word("b").times(word("a"))
