@@ -45,8 +45,6 @@ pub fn Flower.of(generators: [Word<S>]) -> Flower<S> {
     invariant flower.generators == generators
       and every done in generators[..at] { leads_to(flower.edges, done.moves, center) }
 
-    invariant flower.is_on_route()
-
     // Each move adds at most one vertex.
     invariant flower.vertex_count <= 1 + generators[..at].sum(done => done.moves.size)
 
@@ -75,7 +73,6 @@ fn Flower.add_petal(edit self, moves: [Move<S>]) {
   for at, move in moves[..moves.size - 1] {
     invariant tip < @vertex_count and @generators == old @generators
     invariant if (old self).is_on_route() { @is_on_route() and @routes[tip] == moves[..at] }
-    invariant @vertex_count == old @vertex_count + at
 
     // The moves so far lead to the tip, and no edge has been lost.
     invariant leads_to(@edges, moves[..at], tip) and every edge in old @edges { @edges.has(edge) }

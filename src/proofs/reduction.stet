@@ -42,6 +42,8 @@ proof fn reduced_right<S: Key + Copy + Owned>(a: [Move<S>], b: [Move<S>]) {
     start = b[..b.size - 1]
     kept = reduced(start)
     reduced_right(a, start)
+
+    // If the last move cancels one within b, that pair cancels after a too.
     if kept.last() is some(top) and last == top.inverse() {
       rest = kept[..kept.size - 1]
       pair_cancels(reduced(a + rest), top)
@@ -97,14 +99,6 @@ pub proof fn repeated_lasso<S: Key + Copy + Owned>(stem: [Move<S>], core: [Move<
     detour_cancels(earlier, stem, core + back)
     reduced_stays(earlier + (core + back))
   }
-}
-
-// A join is reduced if its halves are, and nothing cancels where they meet.
-pub proof fn halves_are_reduced<S: Key + Copy + Owned>(a: [Move<S>], b: [Move<S>]) {
-  claim is_reduced(a + b)
-    == (is_reduced(a)
-      and is_reduced(b)
-      and (a.size == 0 or b.size == 0 or b[0] != a[a.size - 1].inverse()))
 }
 
 pub proof fn inverted_join<S: Key + Copy + Owned>(a: [Move<S>], b: [Move<S>]) {

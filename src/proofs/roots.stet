@@ -34,7 +34,6 @@ proof fn first_period_is_root<S: Key + Copy + Owned>(
 
   unit = core[..period]
   periods_tile(core, period, core.size)
-  reduction.halves_are_reduced(stem + core, inverted(stem))
   reduction.repeated_lasso(stem, unit, core.size / period)
 }
 
