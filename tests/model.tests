@@ -5,13 +5,12 @@ pub fn opposite(letter: u8) -> u8 { letter ^ 0x20 }
 
 // Crosses out one pair at a time. It starts from the right, since the package starts from the left.
 pub fn cancel(letters: Str) -> Text {
+  var left = copy letters.bytes
   for at in reverse 1..letters.size {
-    if letters[at] == opposite(letters[at - 1]) {
-      return cancel(letters[..at - 1] + letters[at + 1..])
-    }
+    if at < left.size and left[at] == opposite(left[at - 1]) { left.remove_range(at - 1, at + 1) }
   }
 
-  letters
+  left.utf8_lossy()
 }
 
 // Every text of at most max_size of these letters, shortest first.

@@ -74,6 +74,12 @@ test "substituting is as by hand" (drawn: List<Letter>, images: [List<Letter>; 3
   expect letters_of(substituted) == model.cancel(written_out)
 }
 
+test "long images cancel each other as they do by hand" {
+  image = "a".repeat(250) + "b" + "A".repeat(250)
+  substituted = word("c".repeat(500)).substitute(_ => word(image))
+  expect letters_of(substituted) == model.cancel(image.repeat(500))
+}
+
 test "symbols are all replaced at once" {
   swapped = word("aaB").substitute(symbol => word(if symbol == 'a' { "b" } else { "a" }))
   expect swapped == word("bbA")
