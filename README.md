@@ -64,7 +64,7 @@ Folding n moves takes O(n log n) steps, and the rest take time in proportion to 
 ## What's only tested
 - `substitute` calls its closure once for each move, in order, and stops at the first failure.
 - Words and failures print as described.
-- A program that adds the package can be released and run. test/importer.sh tries the example above, a program that makes every call with each of those six types of symbol under `must not panic` and `must terminate`, and one that makes them with recursive symbols.
+- A program that adds the package can be released and run. test/importer.sh tries the example above, and a program that makes every call with each of those six types of symbol under `must not panic` and `must terminate`. test/odd_importers.sh makes them with recursive symbols.
 - Words of a million moves don't take too long. test/large.stet prints its timings, and allows 30 s for each group of calls, which takes under a second. That catches a quadratic method, and not a small slowdown. Memory is only measured by hand.
 
 The tests also compare the calls with a slow model that works on text.
