@@ -13,7 +13,7 @@
 5. A word's root, repeated as often as I'm told, gives the word back, and no word does that in more repeats.
 6. Two words are called the same loop exactly when one is the other started elsewhere.
 7. No call panics or runs forever, apart from the exceptions in README.md.
-8. A program that adds the package can be released, with any kind of symbol that README.md names, and whether or not it has claims or `must` lines of its own. The one exception is `must not panic` with recursive symbols.
+8. A program that adds the package can be released, with any kind of symbol that README.md names, and whether or not it has claims of its own, or says `must terminate` or `must not panic`. The one exception is `must not panic` with recursive symbols.
 
 ## Other rules
 - The empty word can be built from any words, even from none. Empty and repeated words may be given, and change nothing.
