@@ -1,0 +1,36 @@
+import ./flower { Flower }
+import ./folding
+import ./word { Word }
+
+type Symbol = Int where 0 <= it < 2
+
+fn word_of(moves: [(Symbol, Bool)]) -> Word<Int> {
+  var word = Word<Int>.empty()
+  for (symbol, is_undone) in moves {
+    word.push(if is_undone { :backward(symbol) } else { :forward(symbol) })
+  }
+
+  word
+}
+
+test "a square and a cube fold to one step and one relation" {
+  a = Word<Int>.single(7)
+  given = [a.power(2), a.power(3)]
+  folded = fold(Diagram.of(given))
+  expect folded.arcs.count(arc => arc.is_live()) == 1
+  expect folded.arcs.count(arc => arc.role is :relation) == 1
+  for arc in folded.arcs {
+    recipe = folded.table.write_out([arc.piece], 100) else panic("too long")
+    built = recipe.substitute(position => given[position])
+    if arc.role is :step(move) { expect built.moves == [move] }
+    if arc.role is :relation { expect built.is_empty() and not recipe.is_empty() }
+  }
+}
+
+test "it leaves as many steps as the plain fold" (drawn: List<List<(Symbol, Bool)>>) {
+  given = drawn.map(moves => word_of(moves))
+  petals = Flower.of(given)
+  groups = folding.fold(petals.vertex_count, petals.edges)
+  exits = Set.of(petals.edges.map(edge => (groups[edge.from], edge.label)))
+  expect 2 * fold(Diagram.of(given)).arcs.count(arc => arc.is_live()) == exits.size
+}
