@@ -3,6 +3,8 @@
 
 pub module
 
+import ./src/cookbook
+import ./src/recipes
 import ./src/reduction
 import ./src/subgroup
 import ./src/word
@@ -21,3 +23,9 @@ pub type Root<S: Key + Copy + Owned> = word.Root<S>
 
 // All the words that can be built from some given ones and their inverses.
 pub type Subgroup<S: Key + Copy + Owned> = subgroup.Subgroup<S>
+
+// Some given words, prepared to show how targets are built from them.
+pub type Recipes<S: Key + Copy + Owned> = recipes.Recipes<S>
+
+// What Recipes fails with if an answer or its working would be too long.
+pub type RecipeTooLong = cookbook.RecipeTooLong
