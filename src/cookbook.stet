@@ -1,4 +1,4 @@
-// Finds recipes for words whose symbols have been numbered.
+// Finds recipes and relations for words whose symbols have been numbered.
 
 import ./atlas { Atlas }
 import ./diagram { Diagram }
@@ -24,25 +24,54 @@ RecipeTooLong is Shown {
   }
 }
 
-pub type Cookbook { shortcuts: Shortcuts, atlas: Atlas, table: PieceTable }
+pub type Cookbook {
+  shortcuts: Shortcuts,
+  atlas: Atlas,
+  table: PieceTable,
+  // A relation for each word that's empty or a repeat.
+  repeats: List<Word<Int>>,
+  // A relation for each loop that folding closed up.
+  loops: List<Piece>,
+  pub readonly rank: Int,
+}
 
 pub fn Cookbook.of(given: [Word<Int>]) -> Cookbook {
   shortcuts = Shortcuts.of(given)
 
   // A repeat is emptied, so that it gets no petal and no recipe names it.
-  var petals = List<Word<Int>>()
+  var petals = List<Word<Int>>(), repeats = List<Word<Int>>()
   for position, word in given {
-    petals.push(if shortcuts.stand_in(position, word) is none { word } else { Word.empty() })
+    if shortcuts.relation_at(position, word) is some(relation) {
+      repeats.push(relation)
+      petals.push(Word.empty())
+    } else {
+      petals.push(word)
+    }
   }
 
   folded = sliding.fold(Diagram.of(petals))
-  Cookbook { shortcuts, atlas: Atlas.of(folded.arcs), table: folded.table }
+  loops = folded.arcs.filter(arc => arc.role is :relation).map(arc => arc.piece)
+  rank = given.size - repeats.size - loops.size
+  Cookbook { shortcuts, atlas: Atlas.of(folded.arcs), table: folded.table, repeats, loops, rank }
 }
 
 pub fn Cookbook.recipe_for(self, target: Word<Int>, max_size: Size) -> Word<Int>?
     fails RecipeTooLong {
   recipe =
     @shortcuts.recipe_for(target) else @work_out(try @atlas.round_trip(target.moves), max_size)
+  within_limit(recipe, max_size)
+}
+
+pub fn Cookbook.relation(self, max_size: Size) -> Word<Int>? fails RecipeTooLong {
+  if @repeats.min_by(relation => relation.size()) is some(shortest) {
+    return within_limit(shortest, max_size)
+  }
+
+  easiest = try @loops.min_by(piece => @table.working(piece))
+  within_limit(@work_out([easiest], max_size), max_size)
+}
+
+fn within_limit(take recipe: Word<Int>, max_size: Size) -> Word<Int> fails RecipeTooLong {
   if recipe.size() > max_size { fail RecipeTooLong { max_size } }
   recipe
 }

@@ -24,3 +24,12 @@ pub fn Recipes.recipe_for(self, target: Word<S>, max_size: Size = default_max_si
   if not @alphabet.can_spell(target) { return none }
   @cookbook.recipe_for(@alphabet.spell(target), max_size)
 }
+
+// Returns the fewest words that build exactly the same targets. They needn't be given ones.
+pub fn Recipes.rank(self) -> Int { @cookbook.rank }
+
+// Returns a recipe for the empty word that isn't itself empty. If there's none, no target has two
+// recipes, and the rank is the number of given words. It fails as `recipe_for` does.
+pub fn Recipes.relation(self, max_size: Size = default_max_size) -> Word<Int>? fails RecipeTooLong {
+  @cookbook.relation(max_size)
+}

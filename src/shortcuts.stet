@@ -24,8 +24,9 @@ pub fn Shortcuts.recipe_for(self, target: Word<Int>) -> Word<Int>? {
   Word<Int>.single(try @positions.get(target.inverse())).inverse()
 }
 
-// If the word at this position is empty or a repeat, returns the recipe that makes it needless.
-pub fn Shortcuts.stand_in(self, position: Size, word: Word<Int>) -> Word<Int>? {
-  recipe = try @recipe_for(word)
-  if recipe == Word<Int>.single(position) { none } else { recipe }
+// Returns a relation of one or two moves, if the word at this position is empty or a repeat.
+pub fn Shortcuts.relation_at(self, position: Size, word: Word<Int>) -> Word<Int>? {
+  var relation = try @recipe_for(word)
+  relation.push(:backward(position))
+  if relation.is_empty() { none } else { relation }
 }

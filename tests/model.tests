@@ -55,3 +55,36 @@ pub fn products(generators: [Text], max_size: Int) -> Set<Text> {
 
   found
 }
+
+// Counts the independent loops of a graph of the generators, after merging until nothing changes.
+pub fn rank(generators: [Text]) -> Int {
+  var edges = List<(Int, u8, Int)>()
+  for generator in generators {
+    var from = 0
+    for at, letter in generator.bytes {
+      to = if at == generator.size - 1 { 0 } else { edges.size + 1 }
+      edges += [(from, letter, to), (to, opposite(letter), from)]
+      from = to
+    }
+  }
+
+  while fork_in(edges) is some((kept, gone)) {
+    for edit edge in edges {
+      if edge.0 == gone { edge.0 = kept }
+      if edge.2 == gone { edge.2 = kept }
+    }
+  }
+
+  vertex_count = max(1, Set.of(edges.map(edge => edge.0)).size)
+  Set.of(edges).size / 2 - vertex_count + 1
+}
+
+// Two vertices that one letter leads to from the same place.
+fn fork_in(edges: [(Int, u8, Int)]) -> (Int, Int)? {
+  var seen = Map<(Int, u8), Int>()
+  for (from, letter, to) in edges {
+    if seen.put((from, letter), to) is some(other) and other != to { return (other, to) }
+  }
+
+  none
+}
