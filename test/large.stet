@@ -3,22 +3,7 @@
 
 import freegroup { Subgroup, Word }
 import random
-
-const size = 1_000_000
-
-// The slowest case takes about half a second, so this leaves room for a slow or busy machine.
-const time_limit = 30s
-
-fn symbol(number: Int) -> Word<Int> { Word.single(number) }
-
-fn random_word(edit rng: random.Rng, count: Size) -> Word<Int> {
-  var word = Word<Int>.empty()
-  while word.size() < count {
-    word.push(if rng.below(2) == 0 { :forward(rng.below(3)) } else { :backward(rng.below(3)) })
-  }
-
-  word
-}
+import ./support/timing { random_word, size, symbol, time_case }
 
 fn cancels_and_substitutes() -> Bool {
   var rng = random.new(1)
@@ -74,14 +59,6 @@ fn multiplies_one_at_a_time() -> Bool {
   for number in 0..size { word = word.times(symbol(number)) }
 
   word.size() == size
-}
-
-fn time_case<E>(name: Str, is_right: fn() -> Bool fails E) {
-  start = Clock.monotonic()
-  if not is_right() { panic("a wrong answer in: {name}") }
-  taken = Clock.monotonic() - start
-  Console.print("{name}: {taken.ms()} ms")
-  if taken > time_limit { panic("too slow: {name}") }
 }
 
 fn main() {
