@@ -114,6 +114,13 @@ pub proof fn inverted_reduced<S: Key + Copy + Owned>(moves: [Move<S>]) {
   detour_cancels([], moves, inverted(kept))
 }
 
+pub proof fn inverse_of_reduced<S: Key + Copy + Owned>(moves: [Move<S>]) {
+  claim inverted(reduced(moves)) == reduced(inverted(moves))
+
+  inverted_reduced(moves)
+  reduced_stays(inverted(reduced(moves)))
+}
+
 pub proof fn core_of_lasso<S: Key + Copy + Owned>(stem: [Move<S>], core: [Move<S>]) {
   require is_core(core)
   claim core_of(stem + core + inverted(stem)) == core
