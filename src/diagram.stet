@@ -26,6 +26,24 @@ pub fn Arc.flipped(self) -> Arc {
   Arc { from: @to, role, piece: @piece.inverse(), to: @from }
 }
 
+// It's a step that makes this move from this vertex, in one direction or the other.
+pub spec fn Arc.is_exit(self, vertex: Size, move: Move<Int>) -> Bool {
+  @role is :step(own)
+    and ((@from == vertex and own == move) or (@to == vertex and own.inverse() == move))
+}
+
+// There are no bridges, and no two steps make the same move from the same vertex.
+pub spec fn is_folded(arcs: [Arc]) -> Bool {
+  every index, arc in arcs {
+    arc.role is not :bridge
+      and if arc.role is :step(move) {
+        every at, other in arcs {
+          if other.is_exit(arc.from, move) or other.is_exit(arc.to, move.inverse()) { at == index }
+        }
+      }
+  }
+}
+
 pub type Diagram {
   pub readonly vertex_count: Size,
   pub readonly arcs: List<Arc>,

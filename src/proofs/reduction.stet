@@ -9,6 +9,12 @@ pub proof fn reduced_stays<S: Key + Copy + Owned>(moves: [Move<S>]) {
   if moves.size > 0 { reduced_stays(moves[..moves.size - 1]) }
 }
 
+pub proof fn nothing_appears<S: Key + Copy + Owned>(moves: [Move<S>]) {
+  claim every move in reduced(moves) { moves.has(move) }
+
+  if moves.size > 0 { nothing_appears(moves[..moves.size - 1]) }
+}
+
 // Cancelling within each half first makes no difference.
 pub proof fn reduced_join<S: Key + Copy + Owned>(a: [Move<S>], b: [Move<S>]) {
   claim reduced(a + b) == reduced(reduced(a) + b)

@@ -1,0 +1,109 @@
+// Substituting respects products, inverses and cancellation.
+
+part of substitution
+
+pub proof fn substituted_join(given: [Word<Int>], a: [Move<Int>], b: [Move<Int>]) {
+  claim substituted(given, a + b) == substituted(given, a) + substituted(given, b)
+
+  if b.size > 0 { substituted_join(given, a, b[..b.size - 1]) }
+}
+
+pub proof fn substituted_single(given: [Word<Int>], move: Move<Int>) {
+  claim substituted(given, [move]) == image(given, move)
+  claim image(given, move.inverse()) == inverted(image(given, move))
+
+  if given.get(move.symbol()) is some(word) { reduction.inverted_twice(word.moves) }
+}
+
+proof fn substituted_inverse(given: [Word<Int>], recipe: [Move<Int>]) {
+  claim substituted(given, inverted(recipe)) == inverted(substituted(given, recipe))
+
+  if recipe.last() is some(last) {
+    start = recipe[..recipe.size - 1]
+    substituted_inverse(given, start)
+    substituted_join(given, [last.inverse()], inverted(start))
+    substituted_single(given, last)
+    substituted_single(given, last.inverse())
+    reduction.inverted_join(substituted(given, start), image(given, last))
+  }
+}
+
+pub proof fn substituted_reduced(given: [Word<Int>], recipe: [Move<Int>]) {
+  claim reduced(substituted(given, reduced(recipe))) == reduced(substituted(given, recipe))
+
+  if recipe.last() is some(last) {
+    start = recipe[..recipe.size - 1]
+    kept = reduced(start)
+    substituted_reduced(given, start)
+    reduction.reduced_join(substituted(given, start), image(given, last))
+    reduction.reduced_join(substituted(given, kept), image(given, last))
+    if kept.last() is some(top) and last == top.inverse() {
+      substituted_single(given, top)
+      reduction.detour_cancels(substituted(given, kept[..kept.size - 1]), image(given, top), [])
+    }
+  }
+}
+
+pub proof fn builds_alike(
+  given: [Word<Int>],
+  recipe: [Move<Int>],
+  moves: [Move<Int>],
+  other: [Move<Int>],
+) {
+  require builds(given, recipe, moves), reduced(moves) == reduced(other)
+  claim builds(given, recipe, other)
+}
+
+pub proof fn builds_reduced(given: [Word<Int>], recipe: [Move<Int>], moves: [Move<Int>]) {
+  require builds(given, recipe, moves)
+  claim is_recipe(given, reduced(recipe), reduced(moves))
+    and skips_empty_words(given, reduced(recipe))
+}
+
+pub proof fn builds_nothing(given: [Word<Int>], moves: [Move<Int>]) {
+  require reduced(moves).size == 0
+  claim builds(given, [], moves)
+}
+
+pub proof fn builds_given(given: [Word<Int>], position: Size) {
+  require position < given.size, given[position].moves.size > 0
+  claim builds(given, [Move<Int>.forward(position)], given[position].moves)
+
+  reduction.reduced_stays([Move<Int>.forward(position)])
+  substituted_single(given, Move<Int>.forward(position))
+}
+
+pub proof fn builds_inverse(given: [Word<Int>], recipe: [Move<Int>], moves: [Move<Int>]) {
+  require builds(given, recipe, moves)
+  claim builds(given, inverted(recipe), inverted(moves))
+
+  reduction.inverse_of_reduced(recipe)
+  substituted_inverse(given, reduced(recipe))
+  reduction.inverse_of_reduced(substituted(given, reduced(recipe)))
+  reduction.inverse_of_reduced(moves)
+}
+
+pub proof fn builds_product(
+  given: [Word<Int>],
+  first: [Move<Int>],
+  first_moves: [Move<Int>],
+  second: [Move<Int>],
+  second_moves: [Move<Int>],
+  both: [Move<Int>],
+) {
+  require builds(given, first, first_moves), builds(given, second, second_moves)
+  require reduced(both) == reduced(first + second)
+  claim builds(given, both, first_moves + second_moves)
+
+  (a, b) = (reduced(first), reduced(second))
+  builds_reduced(given, first, first_moves)
+  builds_reduced(given, second, second_moves)
+  reduction.reduced_join(first, second)
+  prove skips_empty_words(given, reduced(both)) by { reduction.nothing_appears(a + b) }
+  prove reduced(substituted(given, reduced(both))) == reduced(first_moves + second_moves) by {
+    substituted_reduced(given, a + b)
+    substituted_join(given, a, b)
+    reduction.reduced_join(substituted(given, a), substituted(given, b))
+    reduction.reduced_join(first_moves, second_moves)
+  }
+}

@@ -1,0 +1,53 @@
+// What it means to substitute words into a recipe. This module is only for claims, and knows
+// nothing of graphs.
+
+part proofs/substitution
+
+import ./products { can_build, routes_meet }
+import ./reduction { Move, directed, inverted, is_reduced, reduced }
+import ./word { Word }
+
+// Each forward move is replaced with the word at its position, and each backward move with that
+// word's inverse. Nothing is cancelled.
+pub spec fn substituted<S: Key + Copy + Owned>(given: [Word<S>], recipe: [Move<Int>]) -> [Move<S>] {
+  last = recipe.last() else return []
+  substituted(given, recipe[..recipe.size - 1]) + image(given, last)
+}
+
+pub spec fn image<S: Key + Copy + Owned>(given: [Word<S>], move: Move<Int>) -> [Move<S>] {
+  if given.get(move.symbol()) is some(word) { directed(move, word.moves) } else { [] }
+}
+
+// It only names given words, and substituting them gives the target.
+pub spec fn is_recipe<S: Key + Copy + Owned>(
+  given: [Word<S>],
+  recipe: [Move<Int>],
+  target: [Move<S>],
+) -> Bool {
+  (every move in recipe { 0 <= move.symbol() < given.size })
+    and reduced(substituted(given, recipe)) == target
+}
+
+// It's a word that isn't empty, and is a recipe for the empty word.
+pub spec fn is_relation<S: Key + Copy + Owned>(given: [Word<S>], recipe: Word<Int>) -> Bool {
+  recipe.moves.size > 0 and is_recipe(given, recipe.moves, [])
+}
+
+pub spec fn has_relation<S: Key + Copy + Owned>(given: [Word<S>]) -> Bool {
+  opaque
+
+  any recipe: Word<Int> { is_relation(given, recipe) }
+}
+
+// Once both are cancelled, the recipe gives the moves and names no empty word.
+pub spec fn builds(given: [Word<Int>], recipe: [Move<Int>], moves: [Move<Int>]) -> Bool {
+  opaque
+
+  is_recipe(given, reduced(recipe), reduced(moves)) and skips_empty_words(given, reduced(recipe))
+}
+
+pub spec fn skips_empty_words(given: [Word<Int>], recipe: [Move<Int>]) -> Bool {
+  every move in recipe {
+    given.get(move.symbol()) is some(word) and word.moves.size > 0
+  }
+}
