@@ -34,8 +34,8 @@ pub spec fn Arc.moves(self) -> [Move<Int>] {
   if @role is :step(move) { [move] } else { [] }
 }
 
-// It's a step that makes this move from this vertex, in one direction or the other.
-pub spec fn Arc.is_exit(self, vertex: Size, move: Move<Int>) -> Bool {
+// Says whether it makes this move from this vertex, in one direction or the other.
+pub fn Arc.is_exit(self, vertex: Size, move: Move<Int>) -> Bool {
   @role is :step(own)
     and ((@from == vertex and own == move) or (@to == vertex and own.inverse() == move))
 }
