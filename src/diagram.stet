@@ -1,7 +1,7 @@
 // A graph whose arcs each carry a piece of a recipe. Along any loop from the center, the pieces
 // make a recipe for the moves. It starts as a flower, and each change here keeps that true.
 
-part proofs/routes, proofs/placements
+part proofs/routes, proofs/placements, proofs/independence
 
 import ./atlas { Reading }
 import ./flower { center }
@@ -69,6 +69,8 @@ pub type Diagram {
   }
   claim every arc in @arcs { arc.is_on_route(@given, @routes) }
   claim has_petals(@arcs, @given, @added)
+  claim are_independent(@arcs, @vertex_count, @added)
+  claim every arc in @arcs { arc.role is not :relation or arc.from == arc.to }
 
 // Its piece builds the loop that goes out to it, across it and back to the center.
 pub spec fn Arc.is_on_route(self, given: [Word<Int>], routes: [List<Move<Int>>]) -> Bool {
@@ -89,6 +91,7 @@ pub fn Diagram.of(given: [Word<Int>]) -> Diagram {
   claim result.given == given and result.added == given.size
   claim every arc in result.arcs { arc.role is :step(_) }
 
+  proof center_is_independent()
   var diagram = Diagram {
     vertex_count: 1,
     arcs: [],
@@ -108,7 +111,9 @@ pub fn Diagram.of(given: [Word<Int>]) -> Diagram {
 }
 
 spec fn Diagram.is_flower(self) -> Bool {
-  every arc in @arcs { arc.role is :step(_) }
+  every arc in @arcs {
+    arc.role is :step(_) and arc.is_within(@vertex_count, @added)
+  }
 }
 
 // A petal's last arc carries its word's position, and the others carry nothing.
@@ -120,6 +125,7 @@ fn Diagram.add_petal(edit self, position: Size, moves: [Move<Int>]) {
 
   last = moves.last() else {
     proof one_more_petal(@arcs, @given, position)
+    proof skipping_keeps_independence(@arcs, @vertex_count, position)
     @added = proof_only(position + 1)
     return
   }
@@ -141,6 +147,7 @@ fn Diagram.add_petal(edit self, position: Size, moves: [Move<Int>]) {
   proof path_grows(@arcs, moves[..moves.size - 1], arc)
   proof petals_survive_push(@arcs, @given, position, arc)
   proof one_more_petal(@arcs + [arc], @given, position)
+  proof growing_keeps_independence(@arcs, @vertex_count, position, arc)
   @arcs.push(arc)
   @added = proof_only(position + 1)
 }
@@ -159,6 +166,7 @@ fn Diagram.grow(edit self, from: Size, move: Move<Int>) -> Size {
   proof route_grows(@arcs, @given, @routes, arc)
   proof if has_path(@arcs, @routes[from], [], from) { path_grows(@arcs, @routes[from], arc) }
   proof petals_survive_push(@arcs, @given, @added, arc)
+  proof growing_keeps_independence(@arcs, @vertex_count, @added, arc)
   @routes = proof_only(@routes + [@routes[from] + [move]])
   @vertex_count += 1
   @arcs.push(arc)
@@ -182,6 +190,7 @@ pub fn Diagram.flip(edit self, index: Size) {
   proof pieces.inverse_is_held(@table, @arcs[index].piece)
   proof flipped_is_on_route(@given, @routes, @arcs[index])
   proof petals_survive_flip(@arcs, @given, @added, index)
+  proof flipping_keeps_independence(@arcs, @vertex_count, @added, index)
   @arcs[index] = @arcs[index].flipped()
 }
 
@@ -201,6 +210,7 @@ internal fn Diagram.slide(edit self, index: Size, along: Size) {
   proof slid_is_joined(arc, rail, slid)
   proof joined_is_on_route(@given, @routes, arc, rail, slid)
   proof petals_survive_slide(@arcs, @given, @added, index, along, slid)
+  proof sliding_keeps_independence(@arcs, @vertex_count, @added, index, along, slid)
   @arcs[index] = slid
 }
 
@@ -228,6 +238,7 @@ internal fn Diagram.retire(edit self, index: Size) {
   retired = Arc { ..arc, role: if arc.from == arc.to { :relation } else { :spent } }
   prove retired.is_on_route(@given, @routes)
   proof petals_survive_retiring(@arcs, @given, @added, index, retired)
+  proof retiring_keeps_independence(@arcs, @vertex_count, @added, index, retired)
   @arcs[index] = retired
 }
 
