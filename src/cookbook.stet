@@ -1,10 +1,17 @@
 // Finds recipes and relations for words whose symbols have been numbered.
 
-import ./atlas { Atlas }
-import ./diagram { Diagram }
+part proofs/cookbook
+
+import ./atlas { Atlas, Reading, Trip }
+import ./diagram { Diagram, between }
+import ./flower { center }
 import ./pieces { Piece, PieceTable }
+import ./reduction { Move, inverted, reduced }
 import ./shortcuts { Shortcuts }
 import ./sliding
+import ./substitution {
+  Spelling, builds, has_recipe, has_relation, is_recipe, is_relation, substituted,
+}
 import ./word { Word }
 
 // Working of up to this many moves is always finished, however low the limit is.
@@ -33,14 +40,80 @@ pub type Cookbook {
   // A relation for each loop that folding closed up.
   loops: List<Piece>,
   pub readonly rank: Int,
+  pub readonly given: ProofOnly<List<Word<Int>>>,
+  petals: ProofOnly<List<Word<Int>>>,
+  routes: ProofOnly<List<List<Move<Int>>>>,
 }
+  claim @shortcuts.given == @given and are_among(@petals, @given)
+  claim every _, step in @atlas.steps { @table.holds(step.piece) }
+  claim is_on_route(@atlas, @petals, @routes)
+  claim reads_all(Reading { atlas: @atlas, is_exact: false }, @given)
+  claim every relation in @repeats { is_relation(@given, relation.moves) }
+  claim every piece in @loops { @table.holds(piece) and relates(@given, piece) }
+  claim has_relation(@given) == (@repeats.size + @loops.size > 0)
+  claim @rank == @given.size - @repeats.size - @loops.size
 
 pub fn Cookbook.of(given: [Word<Int>]) -> Cookbook {
-  shortcuts = Shortcuts.of(given)
+  claim never panics
+  claim terminates
+  claim result.given == given
 
-  // A repeat is emptied, so that it gets no petal and no recipe names it.
+  shortcuts = Shortcuts.of(given)
+  (petals, repeats) = without_repeats(given, shortcuts)
+  folded = sliding.fold(Diagram.of(petals))
+  map = Atlas.of(folded.arcs)
+  loops = closed_loops(folded)
+  prove is_atlas_of(map, folded)
+  proof atlas_is_sound(map, folded)
+  proof atlas_is_complete(Reading { atlas: map, is_exact: false }, folded, given)
+  proof loops_are_relations(folded, given)
+  prove has_relation(given) == (repeats.size + loops.size > 0) by {
+    if repeats.size > 0 {
+      substitution.relation_will_do(given, Spelling { moves: repeats[0].moves })
+    } else if loops.size > 0 {
+      prove relates(given, loops[0])
+      substitution.relation_will_do(given, Spelling { moves: reduced(loops[0].moves) })
+    } else {
+      atlas_is_complete(Reading { atlas: map, is_exact: true }, folded, given)
+      exact_reading_rules_out_relations(Reading { atlas: map, is_exact: true }, given)
+    }
+  }
+
+  rank = given.size - repeats.size - loops.size
+  Cookbook {
+    shortcuts,
+    atlas: map,
+    table: folded.table,
+    repeats,
+    loops,
+    rank,
+    given: proof_only(given),
+    petals: folded.given,
+    routes: folded.routes,
+  }
+}
+
+// Empties each repeat, so that it gets no petal and no recipe names it. It also returns a relation
+// for each word that's then empty.
+fn without_repeats(given: [Word<Int>], shortcuts: Shortcuts) -> (List<Word<Int>>, List<Word<Int>>) {
+  proved require shortcuts.given == given
+  claim never panics
+  claim are_among(result.0, given) and every word in given { is_covered(result.0, word) }
+  claim every relation in result.1 { is_relation(given, relation.moves) }
+  claim result.1.size > 0 or every petal in result.0 { petal.moves.size > 0 }
+
   var petals = List<Word<Int>>(), repeats = List<Word<Int>>()
   for position, word in given {
+    invariant petals.size == position and every at, petal in petals {
+      if petal.moves.size > 0 {
+        petal.moves == given[at].moves
+      } else {
+        repeats.size > 0 and shortcuts.covers(given[at]) and not shortcuts.is_first(at)
+      }
+    }
+
+    invariant every found in repeats { is_relation(given, found.moves) }
+
     if shortcuts.relation_at(position, word) is some(relation) {
       repeats.push(relation)
       petals.push(Word.empty())
@@ -49,20 +122,52 @@ pub fn Cookbook.of(given: [Word<Int>]) -> Cookbook {
     }
   }
 
-  folded = sliding.fold(Diagram.of(petals))
-  loops = folded.arcs.filter(arc => arc.role is :relation).map(arc => arc.piece)
-  rank = given.size - repeats.size - loops.size
-  Cookbook { shortcuts, atlas: Atlas.of(folded.arcs), table: folded.table, repeats, loops, rank }
+  prove every at, word in given {
+    if shortcuts.is_first(at) { petals[at].moves == word.moves }
+  }
+
+  (petals, repeats)
+}
+
+fn closed_loops(folded: Diagram) -> List<Piece> {
+  claim every piece in result {
+    any arc in folded.arcs { arc.role is :relation and identical(arc.piece, piece) }
+  }
+
+  claim result.size > 0 or every arc in folded.arcs { arc.role is not :relation }
+
+  folded.arcs.filter(arc => arc.role is :relation).map(arc => arc.piece)
 }
 
 pub fn Cookbook.recipe_for(self, target: Word<Int>, max_size: Size) -> Word<Int>?
     fails RecipeTooLong {
-  recipe =
-    @shortcuts.recipe_for(target) else @work_out(try @atlas.round_trip(target.moves), max_size)
-  within_limit(recipe, max_size)
+  claim never panics
+  claim terminates
+  claim if succeeds and result is some(found) {
+    is_recipe(@given, found.moves, target.moves) and found.moves.size <= max_size
+  }
+
+  claim (succeeds and result is none) == not has_recipe(@given, target.moves)
+
+  proof round_trips_are_recipes(self, target)
+  if @shortcuts.recipe_for(target) is some(recipe) {
+    proof substitution.recipe_will_do(@given, Spelling { moves: recipe.moves }, target.moves)
+    return within_limit(recipe, max_size)
+  }
+
+  parts = try @atlas.round_trip(target.moves)
+  within_limit(@work_out(parts, max_size), max_size)
 }
 
 pub fn Cookbook.relation(self, max_size: Size) -> Word<Int>? fails RecipeTooLong {
+  claim never panics
+  claim terminates
+  claim if succeeds and result is some(found) {
+    is_relation(@given, found.moves) and found.moves.size <= max_size
+  }
+
+  claim (succeeds and result is none) == not has_relation(@given)
+
   if @repeats.min_by(relation => relation.size()) is some(shortest) {
     return within_limit(shortest, max_size)
   }
@@ -77,6 +182,11 @@ fn within_limit(take recipe: Word<Int>, max_size: Size) -> Word<Int> fails Recip
 }
 
 fn Cookbook.work_out(self, parts: [Piece], max_size: Size) -> Word<Int> fails RecipeTooLong {
+  proved require every piece in parts { @table.holds(piece) }
+  claim never panics
+  claim terminates
+  claim if succeeds { result.moves == reduced(pieces.product(parts)) }
+
   var working = 0
   for piece in parts { working = working.saturating_add(@table.working(piece)) }
 

@@ -1,15 +1,24 @@
 // The recipes that need no working out, which are those of the given words, their inverses and the
 // empty word.
 
+import ./reduction { Move, inverted }
+import ./substitution { is_recipe, is_relation }
 import ./word { Word }
 
 pub type Shortcuts {
   // Where each word is first given, unless it's empty or its inverse came earlier.
   positions: Map<Word<Int>, Size>,
+  pub readonly given: ProofOnly<List<Word<Int>>>,
 }
+  claim every word, position in @positions {
+    position < @given.size and @given[position] == word and word.moves.size > 0
+  }
 
 pub fn Shortcuts.of(given: [Word<Int>]) -> Shortcuts {
-  var shortcuts = Shortcuts { positions: Map() }
+  claim never panics
+  claim result.given == given
+
+  var shortcuts = Shortcuts { positions: Map(), given: proof_only(given) }
   for position, word in given {
     if shortcuts.recipe_for(word) is none { shortcuts.positions[word] = position }
   }
@@ -19,14 +28,53 @@ pub fn Shortcuts.of(given: [Word<Int>]) -> Shortcuts {
 
 // Returns a recipe of at most one move, which names the earliest word that will do.
 pub fn Shortcuts.recipe_for(self, target: Word<Int>) -> Word<Int>? {
+  claim never panics
+  claim if target.moves.size == 0 { result is some(recipe) and recipe.moves.size == 0 }
+  claim if result is some(recipe) { is_recipe(@given, recipe.moves, target.moves) }
+  claim if @positions.get(target) is some(at) {
+    result is some(recipe) and recipe.moves == [Move<Int>.forward(at)]
+  }
+
+  claim if result is not none { @covers(target) }
+
+  proof reduction.reduced_stays(target.moves)
+  proof reduction.inverted_twice(target.moves)
   if target.is_empty() { return Word<Int>.empty() }
-  if @positions.get(target) is some(position) { return Word<Int>.single(position) }
-  Word<Int>.single(try @positions.get(target.inverse())).inverse()
+  if @positions.get(target) is some(position) {
+    prove @is_first(position)
+    return Word<Int>.single(position)
+  }
+
+  undone = try @positions.get(target.inverse())
+  prove @is_first(undone)
+  prove inverted([Move<Int>.forward(undone)]) == [Move<Int>.backward(undone)]
+  proof substitution.substituted_single(@given, Move<Int>.backward(undone))
+  Word<Int>.single(undone).inverse()
+}
+
+pub spec fn Shortcuts.is_first(self, position: Int) -> Bool {
+  @given.get(position) is some(word) and @positions.get(word) is some(first) and first == position
+}
+
+// The word is empty, or else it or its inverse is the first of its kind somewhere.
+pub spec fn Shortcuts.covers(self, word: Word<Int>) -> Bool {
+  word.moves.size == 0 or any position, first in @given {
+    @is_first(position) and (first.moves == word.moves or first.moves == inverted(word.moves))
+  }
 }
 
 // Returns a relation of one or two moves, if the word at this position is empty or a repeat.
-pub fn Shortcuts.relation_at(self, position: Size, word: Word<Int>) -> Word<Int>? {
+internal fn Shortcuts.relation_at(self, position: Size, word: Word<Int>) -> Word<Int>? {
+  proved require position < @given.size and @given[position] == word
+  claim never panics
+  claim if result is some(found) {
+    is_relation(@given, found.moves) and @covers(word) and not @is_first(position)
+  } else {
+    word.moves.size > 0
+  }
+
   var relation = try @recipe_for(word)
+  proof substitution.undoing_target_leaves_nothing(@given, relation.moves, position)
   relation.push(:backward(position))
   if relation.is_empty() { none } else { relation }
 }

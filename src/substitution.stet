@@ -3,7 +3,7 @@
 
 part proofs/substitution
 
-import ./products { can_build, routes_meet }
+import ./products { Product, can_build }
 import ./reduction { Move, directed, inverted, is_reduced, reduced }
 import ./word { Word }
 
@@ -28,15 +28,24 @@ pub spec fn is_recipe<S: Key + Copy + Owned>(
     and reduced(substituted(given, recipe)) == target
 }
 
+// Moves over positions. There may be any number of them, even more than a Word could hold.
+pub spec data Spelling { moves: List<Move<Int>> }
+
+pub spec fn has_recipe<S: Key + Copy + Owned>(given: [Word<S>], target: [Move<S>]) -> Bool {
+  opaque
+
+  any recipe: Spelling { is_recipe(given, recipe.moves, target) }
+}
+
 // It's a word that isn't empty, and is a recipe for the empty word.
-pub spec fn is_relation<S: Key + Copy + Owned>(given: [Word<S>], recipe: Word<Int>) -> Bool {
-  recipe.moves.size > 0 and is_recipe(given, recipe.moves, [])
+pub spec fn is_relation<S: Key + Copy + Owned>(given: [Word<S>], recipe: [Move<Int>]) -> Bool {
+  recipe.size > 0 and is_reduced(recipe) and is_recipe(given, recipe, [])
 }
 
 pub spec fn has_relation<S: Key + Copy + Owned>(given: [Word<S>]) -> Bool {
   opaque
 
-  any recipe: Word<Int> { is_relation(given, recipe) }
+  any recipe: Spelling { is_relation(given, recipe.moves) }
 }
 
 // Once both are cancelled, the recipe gives the moves and names no empty word.

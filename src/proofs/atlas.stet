@@ -127,3 +127,12 @@ pub proof fn leads_directly(
   long = reading.atlas.trip(from, moves) else return
   trip_reduced(reading.atlas, from, moves, long)
 }
+
+pub proof fn whole_atlas_is_reversible(atlas: Atlas, arcs: [Arc]) {
+  require atlas.is_drawn_from(arcs), every arc in arcs { atlas.has(arc) }
+  claim atlas.is_reversible()
+
+  prove every arc in arcs { inverted(inverted(arc.piece.moves)) == arc.piece.moves } by {
+    reduction.inverted_twice(arc.piece.moves)
+  }
+}

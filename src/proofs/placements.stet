@@ -274,3 +274,25 @@ proof fn loose_end_fits(arcs: [Arc], index: Size, retired: Arc, placement: Place
     prove placement.follows(arcs.with_item_at(index, retired)[at])
   }
 }
+
+// A folded diagram fits its own atlas, with no vertex moved.
+pub proof fn own_atlas_fits(folded: Diagram, reading: Reading) {
+  require reading.atlas.is_reversible()
+  require every arc in folded.arcs { arc.role is not :bridge and reading.atlas.has(arc) }
+  require if reading.is_exact {
+    every arc in folded.arcs { arc.role is not :relation }
+  }
+
+  claim reads_petals(reading, folded.given, folded.added)
+
+  placement = Placement { reading, moved: SpecMap<Size, Place>() }
+  prove every arc in folded.arcs {
+    if arc.is_live() { placement.follows(arc) }
+  } by {
+    if arc.role is :step(move) {
+      atlas.leads_by_step(reading, arc.from, move, atlas.Step { piece: arc.piece, to: arc.to })
+    }
+  }
+
+  prove placement.fits(folded.arcs)
+}

@@ -107,3 +107,34 @@ pub proof fn builds_product(
     reduction.reduced_join(first_moves, second_moves)
   }
 }
+
+pub proof fn recipe_will_do<S: Key + Copy + Owned>(
+  given: [Word<S>],
+  recipe: Spelling,
+  target: [Move<S>],
+) {
+  require is_recipe(given, recipe.moves, target)
+  claim has_recipe(given, target)
+}
+
+pub proof fn relation_will_do<S: Key + Copy + Owned>(given: [Word<S>], recipe: Spelling) {
+  require is_relation(given, recipe.moves)
+  claim has_relation(given)
+}
+
+pub proof fn undoing_target_leaves_nothing(
+  given: [Word<Int>],
+  recipe: [Move<Int>],
+  position: Size,
+) {
+  require position < given.size, is_reduced(recipe), is_recipe(given, recipe, given[position].moves)
+
+  spec undo = Move<Int>.backward(position)
+  claim is_recipe(given, reduction.followed_by(recipe, undo), [])
+
+  reduction.reduced_stays(recipe)
+  prove reduced(recipe + [undo]) == reduction.followed_by(recipe, undo)
+  substituted_reduced(given, recipe + [undo])
+  reduction.reduced_join(substituted(given, recipe), inverted(given[position].moves))
+  reduction.inverted_cancels(given[position].moves)
+}

@@ -1,0 +1,244 @@
+// Why a folded diagram's atlas has just the right recipes.
+
+part of cookbook
+
+// Each petal is the given word at its position, or is empty.
+spec fn are_among(petals: [Word<Int>], given: [Word<Int>]) -> Bool {
+  petals.size == given.size and every position, petal in petals {
+    petal.moves.size == 0 or petal.moves == given[position].moves
+  }
+}
+
+// The word is empty, or is a petal or the inverse of one.
+spec fn is_covered(petals: [Word<Int>], word: Word<Int>) -> Bool {
+  word.moves.size == 0 or any petal in petals {
+    petal.moves == word.moves or petal.moves == inverted(word.moves)
+  }
+}
+
+spec fn is_on_route(map: Atlas, petals: [Word<Int>], routes: [List<Move<Int>>]) -> Bool {
+  opaque
+
+  center < routes.size
+    and routes[center].size == 0
+    and every start, step in map.steps { step.as_arc(start).is_on_route(petals, routes) }
+}
+
+// Each word leads from the center back to it, and its recipe is its position.
+spec fn reads_all(reading: Reading, given: [Word<Int>]) -> Bool {
+  opaque
+
+  reading.atlas.is_reversible() and given.size <= 1 << 48 and every position, word in given {
+    reading.leads(center, word.moves, [Move<Int>.forward(position)], center)
+  }
+}
+
+spec fn is_atlas_of(map: Atlas, folded: Diagram) -> Bool {
+  map.is_drawn_from(folded.arcs)
+    and every arc in folded.arcs { arc.role is not :bridge and map.has(arc) }
+}
+
+proof fn atlas_is_sound(map: Atlas, folded: Diagram) {
+  require is_atlas_of(map, folded)
+  claim every _, step in map.steps { folded.table.holds(step.piece) }
+  claim is_on_route(map, folded.given, folded.routes)
+
+  prove every arc in folded.arcs {
+    folded.table.holds(arc.piece.inverse())
+      and arc.flipped().is_on_route(folded.given, folded.routes)
+  } by {
+    pieces.inverse_is_held(folded.table, arc.piece)
+    diagram.flipped_is_on_route(folded.given, folded.routes, arc)
+  }
+}
+
+proof fn atlas_is_complete(reading: Reading, folded: Diagram, given: [Word<Int>]) {
+  require is_atlas_of(reading.atlas, folded), folded.added == given.size, given.size <= 1 << 48
+  require are_among(folded.given, given), every word in given { is_covered(folded.given, word) }
+  require if reading.is_exact {
+    (every petal in folded.given { petal.moves.size > 0 })
+      and every arc in folded.arcs { arc.role is not :relation }
+  }
+
+  claim reads_all(reading, given)
+
+  atlas.whole_atlas_is_reversible(reading.atlas, folded.arcs)
+  diagram.own_atlas_fits(folded, reading)
+  prove every position, word in given {
+    reading.leads(center, word.moves, [Move<Int>.forward(position)], center)
+  } by {
+    if not reading.is_exact {
+      covered_word_returns(reading, folded.given, folded.added, word, [Move<Int>.forward(position)])
+    }
+  }
+}
+
+proof fn covered_word_returns(
+  reading: Reading,
+  petals: [Word<Int>],
+  count: Size,
+  word: Word<Int>,
+  ignored: [Move<Int>],
+) {
+  require reading.atlas.is_reversible(), not reading.is_exact, is_covered(petals, word)
+  require count == petals.size, diagram.reads_petals(reading, petals, count)
+  claim reading.leads(center, word.moves, ignored, center)
+
+  if word.moves.size == 0 { return }
+  twin = petals.find_where(
+    petal => petal.moves == word.moves or petal.moves == inverted(word.moves)
+  ) else return
+  atlas.leads_back(reading, center, petals[twin].moves, [Move<Int>.forward(twin)], center)
+  reduction.inverted_twice(word.moves)
+}
+
+proof fn recipe_is_read_back(reading: Reading, given: [Word<Int>], recipe: [Move<Int>]) {
+  require reads_all(reading, given), every move in recipe { 0 <= move.symbol() < given.size }
+  decreases recipe.size
+  claim reading.leads(center, substituted(given, recipe), recipe, center)
+
+  atlas.leads_nowhere(reading, center)
+  last = recipe.last() else return
+  start = recipe[..recipe.size - 1]
+  recipe_is_read_back(reading, given, start)
+  atlas.leads_back(
+    reading,
+    center,
+    given[last.symbol()].moves,
+    [Move<Int>.forward(last.symbol())],
+    center,
+  )
+  prove inverted([Move<Int>.forward(last.symbol())]) == [Move<Int>.backward(last.symbol())]
+  atlas.leads_on(
+    reading,
+    center,
+    substituted(given, start),
+    start,
+    center,
+    substitution.image(given, last),
+    [last],
+    center,
+  )
+}
+
+proof fn target_is_read_back(
+  reading: Reading,
+  given: [Word<Int>],
+  recipe: [Move<Int>],
+  target: [Move<Int>],
+) {
+  require reads_all(reading, given), is_recipe(given, recipe, target)
+  claim reading.atlas.trip(center, target) is some(trip)
+    and trip.to == center
+    and (not reading.is_exact or reduced(trip.recipe) == reduced(recipe))
+
+  recipe_is_read_back(reading, given, recipe)
+  atlas.leads_directly(reading, center, substituted(given, recipe), recipe, recipe, center)
+}
+
+proof fn exact_reading_rules_out_relations(reading: Reading, given: [Word<Int>]) {
+  require reads_all(reading, given), reading.is_exact
+  claim not has_relation(given)
+
+  prove every recipe: Spelling {
+    if is_relation(given, recipe.moves) { recipe.moves.size == 0 }
+  } by {
+    target_is_read_back(reading, given, recipe.moves, [])
+    reduction.reduced_stays(recipe.moves)
+  }
+}
+
+proof fn trip_is_on_route(
+  map: Atlas,
+  petals: [Word<Int>],
+  routes: [List<Move<Int>>],
+  moves: [Move<Int>],
+  trip: Trip,
+) {
+  require is_on_route(map, petals, routes), map.trip(center, moves) == trip
+  decreases moves.size
+  claim trip.to < routes.size and builds(petals, trip.recipe, between([], moves, routes[trip.to]))
+
+  substitution.builds_nothing(petals, [])
+  last = moves.last() else return
+  start = moves[..moves.size - 1]
+  shorter = map.trip(center, start) else return
+  step = map.steps.get((shorter.to, last)) else return
+  trip_is_on_route(map, petals, routes, start, shorter)
+  prove step.as_arc((shorter.to, last)).is_on_route(petals, routes)
+  (middle, back) = (routes[shorter.to], routes[step.to])
+  (a, b) = (between([], start, middle), between(middle, [last], back))
+  substitution.builds_product(petals, shorter.recipe, a, step.piece.moves, b, trip.recipe)
+  diagram.between_chain([], start, middle, [last], back, moves)
+  substitution.builds_alike(petals, trip.recipe, a + b, between([], moves, back))
+}
+
+proof fn petals_stand_for_given(petals: [Word<Int>], given: [Word<Int>], recipe: [Move<Int>]) {
+  require are_among(petals, given), substitution.skips_empty_words(petals, recipe)
+  decreases recipe.size
+  claim substituted(petals, recipe) == substituted(given, recipe)
+
+  if recipe.size > 0 {
+    petals_stand_for_given(petals, given, recipe[..recipe.size - 1])
+  }
+}
+
+proof fn built_from_petals(
+  petals: [Word<Int>],
+  given: [Word<Int>],
+  recipe: [Move<Int>],
+  moves: [Move<Int>],
+) {
+  require are_among(petals, given), builds(petals, recipe, moves)
+  claim is_recipe(given, reduced(recipe), reduced(moves))
+
+  substitution.builds_reduced(petals, recipe, moves)
+  petals_stand_for_given(petals, given, reduced(recipe))
+}
+
+// Once it's cancelled, it's a relation.
+spec fn relates(given: [Word<Int>], piece: Piece) -> Bool {
+  opaque
+
+  is_relation(given, reduced(piece.moves))
+}
+
+proof fn loops_are_relations(folded: Diagram, given: [Word<Int>]) {
+  require are_among(folded.given, given)
+  claim every index, arc in folded.arcs {
+    if arc.role is :relation { relates(given, arc.piece) }
+  } by {
+    route = folded.routes[arc.from]
+    diagram.loop_is_not_empty(folded, index)
+    prove arc.is_on_route(folded.given, folded.routes)
+    built_from_petals(folded.given, given, arc.piece.moves, between(route, [], route))
+    reduction.inverted_cancels(route)
+  }
+}
+
+proof fn round_trips_are_recipes(book: Cookbook, target: Word<Int>) {
+  claim if book.atlas.trip(center, target.moves) is some(trip) and trip.to == center {
+    is_recipe(book.given, reduced(trip.recipe), target.moves)
+      and has_recipe(book.given, target.moves)
+  } else {
+    not has_recipe(book.given, target.moves)
+  }
+
+  if book.atlas.trip(center, target.moves) is some(found) and found.to == center {
+    trip_is_on_route(book.atlas, book.petals, book.routes, target.moves, found)
+    built_from_petals(book.petals, book.given, found.recipe, target.moves)
+    reduction.reduced_stays(target.moves)
+    substitution.recipe_will_do(book.given, Spelling { moves: reduced(found.recipe) }, target.moves)
+  } else {
+    prove every recipe: Spelling { not is_recipe(book.given, recipe.moves, target.moves) } by {
+      if is_recipe(book.given, recipe.moves, target.moves) {
+        target_is_read_back(
+          Reading { atlas: book.atlas, is_exact: false },
+          book.given,
+          recipe.moves,
+          target.moves,
+        )
+      }
+    }
+  }
+}
