@@ -1,38 +1,92 @@
 // Numbers for symbols. Recipes are worked out on the numbers, so that a symbol is only stored once,
 // and so that the proofs about them don't have to be made again for each type of symbol.
 
-import ./reduction { Move }
+part proofs/alphabet
+
+import ./reduction { Move, inverted, reduced }
+import ./substitution { Spelling, has_recipe, has_relation, image, is_recipe, substituted }
 import ./word { Word }
 
-pub type Alphabet<S: Key + Copy + Owned> { numbers: Map<S, Int> }
+pub type Alphabet<S: Key + Copy + Owned> { numbers: Map<S, Int>, symbols: ProofOnly<List<S>> }
+  claim @symbols.size == @numbers.size
+  claim every symbol, number in @numbers {
+    0 <= number < @symbols.size and @symbols[number] == symbol
+  }
 
 // Numbers every symbol that the words have.
 pub fn Alphabet.of(words: [Word<S>]) -> Alphabet<S> {
-  var alphabet = Alphabet<S> { numbers: Map() }
-  for word in words { alphabet.add(word.moves) }
+  claim every word in words { result.knows(word.moves) }
+
+  var alphabet = Alphabet<S> { numbers: Map(), symbols: proof_only([]) }
+  for at, word in words {
+    invariant every done in words[..at] { alphabet.knows(done.moves) }
+
+    alphabet.add(word.moves)
+  }
 
   alphabet
 }
 
 fn Alphabet.add(edit self, moves: [Move<S>]) {
-  for move in moves {
-    if not @numbers.has(move.symbol()) { @numbers[move.symbol()] = @numbers.size }
+  claim @knows(moves) and every symbol, _ in old @numbers { @numbers.has(symbol) }
+
+  for at, move in moves {
+    invariant @knows(moves[..at]) and every symbol, _ in old @numbers { @numbers.has(symbol) }
+
+    if @numbers.has(move.symbol()) { continue }
+    @numbers[move.symbol()] = @numbers.size
+    @symbols = proof_only(@symbols + [move.symbol()])
   }
 }
 
-// Says whether each of the word's symbols has a number.
+// Each of the moves' symbols has a number.
+pub spec fn Alphabet.knows(self, moves: [Move<S>]) -> Bool {
+  every move in moves { @numbers.has(move.symbol()) }
+}
+
 pub fn Alphabet.can_spell(self, word: Word<S>) -> Bool {
+  claim result == @knows(word.moves)
+
   word.moves.all(move => @numbers.has(move.symbol()))
 }
 
 // Replaces each symbol with its number.
-pub fn Alphabet.spell(self, word: Word<S>) -> Word<Int> {
-  Word.of(word.moves.map(move => @number(move)))
+internal fn Alphabet.spell(self, word: Word<S>) -> Word<Int> {
+  proved require @knows(word.moves)
+  claim never panics
+  claim @spells(word.moves, result.moves)
+
+  var moves = List<Move<Int>>()
+  for at, move in word.moves {
+    invariant @spells(word.moves[..at], moves)
+
+    number = @numbers[move.symbol()]
+    moves.push(if move is :forward(_) { :forward(number) } else { :backward(number) })
+  }
+
+  proof reduction.reduced_stays(word.moves)
+  proof spelling_survives_cancelling(self, word.moves, moves)
+  Word.of(moves)
 }
 
-fn Alphabet.number(self, move: Move<S>) -> Move<Int> {
-  match move {
-    :forward(symbol) => :forward(@numbers[symbol])
-    :backward(symbol) => :backward(@numbers[symbol])
-  }
+internal fn Alphabet.spell_each(self, words: [Word<S>]) -> List<Word<Int>> {
+  proved require every word in words { @knows(word.moves) }
+  claim never panics
+  claim @spells_each(words, result)
+
+  words.map(word => @spell(word))
+}
+
+spec fn Alphabet.stands_for(self, move: Move<S>, numbered: Move<Int>) -> Bool {
+  @numbers.get(move.symbol()) == numbered.symbol()
+    and (move is :forward(_)) == (numbered is :forward(_))
+}
+
+pub spec fn Alphabet.spells(self, moves: [Move<S>], numbered: [Move<Int>]) -> Bool {
+  moves.size == numbered.size and every at in 0..moves.size { @stands_for(moves[at], numbered[at]) }
+}
+
+pub spec fn Alphabet.spells_each(self, words: [Word<S>], numbered: [Word<Int>]) -> Bool {
+  words.size == numbered.size
+    and every at in 0..words.size { @spells(words[at].moves, numbered[at].moves) }
 }

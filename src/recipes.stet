@@ -2,18 +2,29 @@
 
 import ./alphabet { Alphabet }
 import ./cookbook { Cookbook, RecipeTooLong }
+import ./products { can_build }
+import ./substitution { has_relation, is_recipe, is_relation }
 import ./word { Word }
 
 const default_max_size = 1_000_000
 
 // Some words, prepared for finding recipes. A recipe is a word whose symbols are their positions.
-pub type Recipes<S: Key + Copy + Owned> { alphabet: Alphabet<S>, cookbook: Cookbook }
+pub type Recipes<S: Key + Copy + Owned> {
+  letters: Alphabet<S>,
+  cookbook: Cookbook,
+  pub readonly given: ProofOnly<List<Word<S>>>,
+}
+  claim @given.size <= 1 << 48 and @letters.spells_each(@given, @cookbook.given)
 
 // Prepares the words, which can then be asked for any number of recipes.
 pub fn Recipes.of(given: [Word<S>]) -> Recipes<S> {
-  alphabet = Alphabet.of(given)
-  cookbook = Cookbook.of(given.map(word => alphabet.spell(word)))
-  Recipes { alphabet, cookbook }
+  claim never panics
+  claim terminates
+  claim result.given == given
+
+  letters = Alphabet.of(given)
+  cookbook = Cookbook.of(letters.spell_each(given))
+  Recipes { letters, cookbook, given: proof_only(given) }
 }
 
 // Returns a recipe that gives the target when the given words are substituted into it, or none if
@@ -21,15 +32,50 @@ pub fn Recipes.of(given: [Word<S>]) -> Recipes<S> {
 // may fail if its working passes both max_size and 1,000,000 moves. A shorter one may still exist.
 pub fn Recipes.recipe_for(self, target: Word<S>, max_size: Size = default_max_size) -> Word<Int>?
     fails RecipeTooLong {
-  if not @alphabet.can_spell(target) { return none }
-  @cookbook.recipe_for(@alphabet.spell(target), max_size)
+  claim never panics
+  claim terminates
+  claim if succeeds and result is some(found) {
+    is_recipe(@given, found.moves, target.moves) and found.moves.size <= max_size
+  }
+
+  claim (succeeds and result is none) == not can_build(@given, target.moves)
+
+  proof substitution.recipes_are_products(@given, target.moves)
+  if not @letters.can_spell(target) {
+    proof alphabet.new_symbols_have_no_recipe(@letters, @given, @cookbook.given, target.moves)
+    return none
+  }
+
+  spelled = @letters.spell(target)
+  proof alphabet.same_targets(@letters, @given, @cookbook.given, target.moves, spelled.moves)
+  recipe = try @cookbook.recipe_for(spelled, max_size)
+  proof alphabet.same_recipe(
+    @letters, @given, @cookbook.given, target.moves, spelled.moves, recipe.moves,
+  )
+  recipe
 }
 
 // Returns the fewest words that build exactly the same targets. They needn't be given ones.
-pub fn Recipes.rank(self) -> Int { @cookbook.rank }
+pub fn Recipes.rank(self) -> Int {
+  claim result <= @given.size and (result == @given.size) == not has_relation(@given)
+
+  proof alphabet.same_relations(@letters, @given, @cookbook.given)
+  @cookbook.rank
+}
 
 // Returns a recipe for the empty word that isn't itself empty. If there's none, no target has two
 // recipes, and the rank is the number of given words. It fails as `recipe_for` does.
 pub fn Recipes.relation(self, max_size: Size = default_max_size) -> Word<Int>? fails RecipeTooLong {
-  @cookbook.relation(max_size)
+  claim never panics
+  claim terminates
+  claim if succeeds and result is some(found) {
+    is_relation(@given, found.moves) and found.moves.size <= max_size
+  }
+
+  claim (succeeds and result is none) == not has_relation(@given)
+
+  proof alphabet.same_relations(@letters, @given, @cookbook.given)
+  relation = try @cookbook.relation(max_size)
+  proof alphabet.same_recipe(@letters, @given, @cookbook.given, [], [], relation.moves)
+  relation
 }

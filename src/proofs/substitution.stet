@@ -138,3 +138,90 @@ pub proof fn undoing_target_leaves_nothing(
   reduction.reduced_join(substituted(given, recipe), inverted(given[position].moves))
   reduction.inverted_cancels(given[position].moves)
 }
+
+// A recipe is just another way to write a product.
+pub proof fn recipes_are_products<S: Key + Copy + Owned>(given: [Word<S>], target: [Move<S>]) {
+  require given.size <= 1 << 48
+  claim has_recipe(given, target) == can_build(given, target)
+
+  prove every recipe: Spelling {
+    if is_recipe(given, recipe.moves, target) { can_build(given, target) }
+  } by {
+    recipe_is_product(given, recipe.moves)
+    products.builds(given, product_of(given, recipe.moves))
+  }
+
+  prove every product: Product<S> {
+    if product.is_over(given) and reduced(product.written_out()) == target {
+      has_recipe(given, target)
+    }
+  } by {
+    product_is_recipe(given, product.factors)
+    recipe_will_do(given, Spelling { moves: recipe_of(given, product.factors) }, target)
+  }
+}
+
+spec fn product_of<S: Key + Copy + Owned>(given: [Word<S>], recipe: [Move<Int>]) -> Product<S> {
+  last = recipe.last() else return Product<S> { factors: [] }
+  Product { factors: product_of(given, recipe[..recipe.size - 1]).factors + [image(given, last)] }
+}
+
+proof fn recipe_is_product<S: Key + Copy + Owned>(given: [Word<S>], recipe: [Move<Int>]) {
+  require every move in recipe { 0 <= move.symbol() < given.size }
+  decreases recipe.size
+  claim product_of(given, recipe).is_over(given)
+  claim product_of(given, recipe).written_out() == substituted(given, recipe)
+
+  last = recipe.last() else return
+  recipe_is_product(given, recipe[..recipe.size - 1])
+  prove image(given, last) == directed(last, given[last.symbol()].moves)
+}
+
+// The move that stands for a factor, among the first `count` positions.
+spec fn move_for<S: Key + Copy + Owned>(
+  given: [Word<S>],
+  factor: [Move<S>],
+  count: Size,
+) -> Move<Int> {
+  if count == 0 { return :forward(0) }
+  (forward, backward) = (Move<Int>.forward(count - 1), Move<Int>.backward(count - 1))
+  if image(given, forward) == factor { return forward }
+  if image(given, backward) == factor { backward } else { move_for(given, factor, count - 1) }
+}
+
+proof fn factor_has_move<S: Key + Copy + Owned>(given: [Word<S>], factor: [Move<S>], count: Size) {
+  require count <= given.size
+  require any at in 0..count {
+    factor == given[at].moves or factor == inverted(given[at].moves)
+  }
+
+  decreases count
+
+  spec move = move_for(given, factor, count)
+  claim 0 <= move.symbol() < count and image(given, move) == factor
+
+  if factor != given[count - 1].moves and factor != inverted(given[count - 1].moves) {
+    factor_has_move(given, factor, count - 1)
+  }
+}
+
+spec fn recipe_of<S: Key + Copy + Owned>(
+  given: [Word<S>],
+  factors: [List<Move<S>>],
+) -> [Move<Int>] {
+  require given.size <= 1 << 48
+
+  last = factors.last() else return []
+  recipe_of(given, factors[..factors.size - 1]) + [move_for(given, last, given.size)]
+}
+
+proof fn product_is_recipe<S: Key + Copy + Owned>(given: [Word<S>], factors: [List<Move<S>>]) {
+  require given.size <= 1 << 48, Product { factors }.is_over(given)
+  decreases factors.size
+  claim every move in recipe_of(given, factors) { 0 <= move.symbol() < given.size }
+  claim substituted(given, recipe_of(given, factors)) == Product { factors }.written_out()
+
+  last = factors.last() else return
+  product_is_recipe(given, factors[..factors.size - 1])
+  factor_has_move(given, last, given.size)
+}
