@@ -5,7 +5,7 @@ A Stet package for words of reversible moves, such as paths round obstacles, in 
 Add it to your program with `stet add DIR local/freegroup`, where DIR is this folder.
 
 ```stet
-import local/freegroup { Subgroup, Word }
+import local/freegroup { Recipes, Subgroup, Word }
 
 fn main() {
   a = Word<Text>.single("a")
@@ -19,9 +19,19 @@ fn main() {
     Console.print("{root.base}, {root.exponent} times")  // a b, 3 times
   }
 
-  built = Subgroup.of([a.power(2), ab])
+  given = [a.power(2), ab]
+  built = Subgroup.of(given)
   Console.print("{built.has(a.inverse().times(b))}")  // true
   Console.print("{built.has(b)}")  // false
+
+  recipes = Recipes.of(given)
+  if recipes.recipe_for(a.inverse().times(b)) is some(recipe) {
+    Console.print("{recipe}")  // 0⁻¹ 1
+    Console.print("{recipe.substitute(position => given[position])}")  // a⁻¹ b
+  }
+
+  Console.print("{recipes.rank()}")  // 2
+  Console.print("{recipes.relation() is none}")  // true
 }
 ```
 

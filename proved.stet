@@ -1,8 +1,9 @@
 // Laws about several calls. This file is only here for its proofs, and users can't import it.
 
-import ./freegroup { Move, Subgroup, Word }
+import ./freegroup { Move, Recipes, Subgroup, Word }
 import ./src/products
 import ./src/reduction
+import ./src/substitution
 
 // No stored word has a move next to its own inverse.
 pub proof fn nothing_is_left_to_cancel<S: Key + Copy + Owned>(word: Word<S>) {
@@ -82,6 +83,34 @@ pub proof fn accepts_what_it_was_given<S: Key + Copy + Owned>(given: [Word<S>], 
   }
 }
 
+// There's no recipe exactly when the yes-or-no test refuses the target, whatever the limit.
+pub proof fn refuses_the_same_targets<S: Key + Copy + Owned>(
+  given: [Word<S>],
+  target: Word<S>,
+  max_size: Size,
+) {
+  claim if Recipes.of(given) returns recipes and Subgroup.of(given) returns built {
+    if recipes.recipe_for(target, max_size) fails _ { built.has(target) }
+  }
+
+  claim if Recipes.of(given) returns recipes and Subgroup.of(given) returns built {
+    if recipes.recipe_for(target, max_size) returns answer {
+      (answer is not none) == built.has(target)
+    }
+  }
+}
+
+// The claims on recipes have their own definition of substituting. This says that a user's call of
+// `substitute` agrees with it. The `else` is never reached, but the claim on `substitute` needs a
+// closure that can't panic on any symbol.
+pub fn follow_recipe(given: [Word<Int>], recipe: Word<Int>) -> Word<Int> {
+  require every move in recipe.moves { 0 <= move.symbol() < given.size }
+  claim substitution.is_recipe(given, recipe.moves, result.moves)
+
+  proof substitution.substituted_in_one_pass(given, recipe.moves)
+  recipe.substitute(position => given.get(position) else Word<Int>.empty())
+}
+
 // Generic code is only proved for the types that it's called with, so this calls it all with Text.
 pub fn use_text_symbols(moves: [Move<Text>], exponent: Int) -> Bool {
   word = Word.of(moves).substitute(symbol => Word.single(symbol))
@@ -100,6 +129,7 @@ proof fn all_laws<S: Key + Copy + Owned>(word: Word<S>, symbol: S) {
   moves_have_two_directions(symbol)
   accepts_just_the_products([word], word)
   accepts_what_it_was_given([word], word)
+  refuses_the_same_targets([word], word, 0)
 }
 
 // These are the samples that test/symbols.stet has too.

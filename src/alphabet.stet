@@ -7,17 +7,17 @@ import ./reduction { Move, inverted, reduced }
 import ./substitution { Spelling, has_recipe, has_relation, image, is_recipe, substituted }
 import ./word { Word }
 
-pub type Alphabet<S: Key + Copy + Owned> { numbers: Map<S, Int>, symbols: ProofOnly<List<S>> }
-  claim @symbols.size == @numbers.size
+pub type Alphabet<S: Key + Copy + Owned> { numbers: Map<S, Int> }
+  claim every _, number in @numbers { number < @numbers.size }
   claim every symbol, number in @numbers {
-    0 <= number < @symbols.size and @symbols[number] == symbol
+    every other, its_number in @numbers { its_number != number or other == symbol }
   }
 
 // Numbers every symbol that the words have.
 pub fn Alphabet.of(words: [Word<S>]) -> Alphabet<S> {
   claim every word in words { result.knows(word.moves) }
 
-  var alphabet = Alphabet<S> { numbers: Map(), symbols: proof_only([]) }
+  var alphabet = Alphabet<S> { numbers: Map() }
   for at, word in words {
     invariant every done in words[..at] { alphabet.knows(done.moves) }
 
@@ -33,15 +33,13 @@ fn Alphabet.add(edit self, moves: [Move<S>]) {
   for at, move in moves {
     invariant @knows(moves[..at]) and every symbol, _ in old @numbers { @numbers.has(symbol) }
 
-    if @numbers.has(move.symbol()) { continue }
-    @numbers[move.symbol()] = @numbers.size
-    @symbols = proof_only(@symbols + [move.symbol()])
+    if not @numbers.has(move.symbol()) { @numbers[move.symbol()] = @numbers.size }
   }
 }
 
 // Each of the moves' symbols has a number.
 pub spec fn Alphabet.knows(self, moves: [Move<S>]) -> Bool {
-  every move in moves { @numbers.has(move.symbol()) }
+  every move in moves { @numbers.has(move.named()) }
 }
 
 pub fn Alphabet.can_spell(self, word: Word<S>) -> Bool {

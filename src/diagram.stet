@@ -21,8 +21,8 @@ pub type Role =
 
 pub data Arc { from: Size, role: Role, piece: Piece, to: Size }
 
-// Says whether the arc is still part of the graph.
-pub fn Arc.is_live(self) -> Bool { @role is :step(_) | :bridge }
+// The arc is still part of the graph.
+pub spec fn Arc.is_live(self) -> Bool { @role is :step(_) | :bridge }
 
 // Returns the same arc, as it's seen from its other end.
 pub fn Arc.flipped(self) -> Arc {
@@ -217,7 +217,7 @@ internal fn Diagram.slide(edit self, index: Size, along: Size) {
 pub spec fn Arc.can_slide(self, rail: Arc) -> Bool {
   @is_live()
     and @to == rail.from
-    and (rail.role is :bridge or (rail.role is :step(move) and @role == :step(move.inverse())))
+    and (rail.role is :bridge or (rail.role is :step(move) and @role == :step(move.opposite())))
 }
 
 pub spec fn Arc.is_slid(self, arc: Arc, rail: Arc) -> Bool {

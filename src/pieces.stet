@@ -51,7 +51,15 @@ pub fn PieceTable.new() -> PieceTable {
 }
 
 // How many moves the piece has before any are cancelled.
-pub fn PieceTable.working(self, piece: Piece) -> Int { @rows[piece.row].working }
+pub fn PieceTable.working(self, piece: Piece) -> Int {
+  claim @has_working(piece, result)
+
+  @rows[piece.row].working
+}
+
+pub spec fn PieceTable.has_working(self, piece: Piece, working: Int) -> Bool {
+  piece.row < @rows.size and @rows[piece.row].working == working
+}
 
 pub fn PieceTable.single(edit self, position: Int) -> Piece {
   claim @holds(result) and result.moves == [Move<Int>.forward(position)]

@@ -37,6 +37,22 @@ pub fn Move.undoes(self, other: Move<S>) -> Bool {
   }
 }
 
+// These say what `symbol` and `inverse` do, for use in a `proved require`. If that called ordinary
+// code, an importer couldn't show that it returns, and so couldn't use our claims for its `must`
+// lines.
+internal spec fn Move.named(self) -> S {
+  match self {
+    :forward(symbol) | :backward(symbol) => symbol
+  }
+}
+
+internal spec fn Move.opposite(self) -> Move<S> {
+  match self {
+    :forward(symbol) => :backward(symbol)
+    :backward(symbol) => :forward(symbol)
+  }
+}
+
 // No move is next to its own inverse.
 pub spec fn is_reduced<S: Key + Copy + Owned>(moves: [Move<S>]) -> Bool {
   every i in 1..moves.size { not are_opposite(moves[i], moves[i - 1]) }
@@ -61,7 +77,7 @@ pub spec fn reduced<S: Key + Copy + Owned>(moves: [Move<S>]) -> [Move<S>] {
 
 // The moves with one more at their end, which cancels the last of them if it's that one's inverse.
 pub spec fn followed_by<S: Key + Copy + Owned>(moves: [Move<S>], next: Move<S>) -> [Move<S>] {
-  if moves.size > 0 and next == moves[moves.size - 1].inverse() {
+  if moves.size > 0 and next == moves[moves.size - 1].opposite() {
     moves[..moves.size - 1]
   } else {
     moves + [next]
@@ -74,7 +90,7 @@ pub spec fn inverted<S: Key + Copy + Owned>(moves: [Move<S>]) -> [Move<S>] {
   claim every i in 0..moves.size { result[i] == moves[moves.size - 1 - i].inverse() }
 
   last = moves.last() else return []
-  [last.inverse()] + inverted(moves[..moves.size - 1])
+  [last.opposite()] + inverted(moves[..moves.size - 1])
 }
 
 // What a move stands for, if its symbol stands for the image.

@@ -8,8 +8,8 @@ import ./flower { center }
 import ./reduction { Move }
 
 // Leaves no bridges, and no two steps that make the same move from the same vertex.
-pub fn fold(take unfolded: Diagram) -> Diagram {
-  require every arc in unfolded.arcs { arc.role is :step(_) }
+internal fn fold(take unfolded: Diagram) -> Diagram {
+  proved require every arc in unfolded.arcs { arc.role is :step(_) }
   claim never panics
   claim terminates
   claim is_folded(result.arcs) and result.is_version_of(old unfolded)
@@ -75,7 +75,7 @@ fn Sliding.file_next(edit self) {
   @file_start(index)
   @flip(index)
   @file_start(index)
-  prove @is_filed(@diagram.arcs[index], index) and @is_filed(@diagram.arcs[index].flipped(), index)
+  prove @is_filed(@diagram.arcs[index], index)
   _ = @waiting.pop()
 }
 
@@ -108,8 +108,15 @@ fn Sliding.fold_into(edit self, index: Size, twin: Size, move: Move<Int>) {
     and index < @diagram.arcs.size
     and twin < @diagram.arcs.size
     and twin != index
-  proved require @diagram.arcs[index].role == :step(move)
-    and @diagram.arcs[twin].is_exit(@diagram.arcs[index].from, move)
+  spec arc = (old @diagram).arcs[index]
+  spec rail = (old @diagram).arcs[twin]
+  proved require arc.role == :step(move)
+    and if rail.role == :step(move) {
+      rail.from == arc.from
+    } else {
+      rail.role == :step(move.opposite()) and rail.to == arc.from
+    }
+
   claim never panics
   claim @is_tidy(none) and @follows(old self) and @waiting == old @waiting
   claim @diagram.arcs[index].role is :bridge
@@ -134,6 +141,7 @@ fn Sliding.settle_shortest(edit self) {
     @merge_ends(bridge.index)
   } else {
     // It has crossed other bridges while it waited, so it may no longer be the shortest.
+    proof one_more_bridge(@bridges.items(), bridge, (old @bridges).items(), @diagram)
     @queue(bridge.index)
   }
 }
@@ -195,7 +203,7 @@ fn Sliding.cross(edit self, index: Size, bridge: Size) {
   claim not @diagram.arcs[index].is_live() or @diagram.arcs[index].to != @diagram.arcs[bridge].from
 
   arc = @diagram.arcs[index]
-  if not arc.is_live() or arc.to != @diagram.arcs[bridge].from { return }
+  if arc.role is :relation | :spent or arc.to != @diagram.arcs[bridge].from { return }
   @waiting.push(index)
   @slide(index, bridge)
 }
@@ -231,7 +239,13 @@ fn Sliding.slide(edit self, index: Size, along: Size) {
 }
 
 fn Sliding.queue(edit self, index: Size) {
-  @bridges.push(Bridge { index, working: @working(index) }, is_shorter)
+  proved require @is_tidy(index)
+  claim never panics
+  claim @is_tidy(none) and @stale_count() == (old self).stale_count()
+
+  bridge = Bridge { index, working: @working(index) }
+  @bridges.push(bridge, is_shorter)
+  proof one_more_bridge((old @bridges).items(), bridge, @bridges.items(), @diagram)
 }
 
 fn Sliding.working(self, index: Size) -> Int { @diagram.table.working(@diagram.arcs[index].piece) }

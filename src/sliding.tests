@@ -17,7 +17,7 @@ test "a square and a cube fold to one step and one relation" {
   a = Word<Int>.single(7)
   given = [a.power(2), a.power(3)]
   folded = fold(Diagram.of(given))
-  expect folded.arcs.count(arc => arc.is_live()) == 1
+  expect folded.arcs.count(arc => arc.role is :step(_) | :bridge) == 1
   expect folded.arcs.count(arc => arc.role is :relation) == 1
   for arc in folded.arcs {
     recipe = folded.table.write_out([arc.piece], 100) else panic("too long")
@@ -32,5 +32,5 @@ test "it leaves as many steps as the plain fold" (drawn: List<List<(Symbol, Bool
   petals = Flower.of(given)
   groups = folding.fold(petals.vertex_count, petals.edges)
   exits = Set.of(petals.edges.map(edge => (groups[edge.from], edge.label)))
-  expect 2 * fold(Diagram.of(given)).arcs.count(arc => arc.is_live()) == exits.size
+  expect 2 * fold(Diagram.of(given)).arcs.count(arc => arc.role is :step(_) | :bridge) == exits.size
 }

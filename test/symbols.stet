@@ -4,7 +4,7 @@
 must not panic
 must terminate
 
-import freegroup { Move, Root, Subgroup, TooLong, Word }
+import freegroup { Move, RecipeTooLong, Recipes, Root, Subgroup, TooLong, Word }
 
 type Turn = wait | twist(Int)
 data Post { name: Text, height: Int }
@@ -40,6 +40,22 @@ fn can_build<S: Key + Copy + Owned>(given: [Word<S>], target: Word<S>) -> Bool {
   claim if result and given.is_empty() { target.is_empty() }
 
   Subgroup.of(given).has(target)
+}
+
+fn short_recipe<S: Key + Copy + Owned>(given: [Word<S>], target: Word<S>) -> Word<Int>? {
+  claim never panics
+  claim terminates
+  claim if succeeds and result is some(recipe) { recipe.size() <= 2 }
+
+  Recipes.of(given).recipe_for(target, max_size: 2)
+}
+
+fn relation_among<S: Key + Copy + Owned>(given: [Word<S>]) -> Word<Int>? {
+  claim never panics
+  claim terminates
+  claim if succeeds and result is some(relation) { not relation.is_empty() }
+
+  Recipes.of(given).relation()
 }
 
 fn builds<S: Key + Copy + Owned + Shown>(first: S, second: S) -> Bool {
@@ -96,6 +112,26 @@ fn folds<S: Key + Copy + Owned>(a: Word<S>, b: Word<S>) -> Bool {
   can_build(given, a.inverse().times(b)) and not can_build(given, b)
 }
 
+fn finds_recipes<S: Key + Copy + Owned>(a: Word<S>, b: Word<S>) -> Bool {
+  given = [a.times(a), a.times(b)]
+  target = a.inverse().times(b)
+  recipe = short_recipe(given, target) else return false
+  recipe.substitute(position => if position == 0 { given[0] } else { given[1] }) == target
+    and short_recipe(given, b) is none
+}
+
+fn refuses_long_recipe<S: Key + Copy + Owned>(a: Word<S>) -> Bool {
+  _ = short_recipe([a], a.times(a).times(a)) catch e { return e == RecipeTooLong { max_size: 2 } }
+  false
+}
+
+fn finds_relations<S: Key + Copy + Owned>(a: Word<S>, b: Word<S>) -> Bool {
+  given = [a, b, a.times(b)]
+  Recipes.of(given).rank() == 2
+    and relation_among(given)?.size() == 3
+    and relation_among([a, b]) is none
+}
+
 fn try_symbols<S: Key + Copy + Owned + Shown>(kind: Str, first: S, second: S) {
   (a, b) = (Word.single(first), Word.single(second))
   if not builds(first, second) { fail Wrong { kind, what: "word" } }
@@ -105,6 +141,9 @@ fn try_symbols<S: Key + Copy + Owned + Shown>(kind: Str, first: S, second: S) {
   if not finds_roots(a, b) { fail Wrong { kind, what: "root" } }
   if not finds_conjugates(a, b) { fail Wrong { kind, what: "conjugate" } }
   if not folds(a, b) { fail Wrong { kind, what: "subgroup" } }
+  if not finds_recipes(a, b) { fail Wrong { kind, what: "recipe" } }
+  if not refuses_long_recipe(a) { fail Wrong { kind, what: "limit on a recipe" } }
+  if not finds_relations(a, b) { fail Wrong { kind, what: "relation" } }
   Console.print(kind)
 }
 

@@ -92,8 +92,7 @@ proof fn center_is_independent() {
 spec fn Arc.is_within(self, vertices: Int, positions: Int) -> Bool {
   @from < vertices
     and @to < vertices
-    and (@piece.moves.size == 0
-      or (@piece.moves.size == 1 and @piece.moves[0].symbol() < positions))
+    and (@piece.moves.size == 0 or (@piece.moves.size == 1 and @piece.moves[0].named() < positions))
 }
 
 proof fn new_numbers_keep_gains(scale: Scale, longer: Scale, arcs: [Arc]) {

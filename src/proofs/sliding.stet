@@ -21,13 +21,12 @@ spec fn Sliding.is_indexed(self) -> Bool {
     and are_listed(@diagram.arcs, @touching)
     and (every index in @waiting { index < @diagram.arcs.size })
     and (every _, index in @exits { index < @diagram.arcs.size })
-    and every index, arc in @diagram.arcs {
-      @waiting.has(index) or (@is_filed(arc, index) and @is_filed(arc.flipped(), index))
-    }
+    and every index, arc in @diagram.arcs { @waiting.has(index) or @is_filed(arc, index) }
 }
 
 spec fn Sliding.is_filed(self, arc: Arc, index: Size) -> Bool {
-  if arc.role is :step(move) { @exits.get((arc.from, move)) == index } else { true }
+  :step(move) = arc.role else return true
+  @exits.get((arc.from, move)) == index and @exits.get((arc.to, move.opposite())) == index
 }
 
 spec fn are_listed(arcs: [Arc], touching: [List<Size>]) -> Bool {
@@ -76,8 +75,18 @@ proof fn work_changes(arcs: [Arc], index: Size, arc: Arc) {
 spec fn Sliding.stale_count(self) -> Int { stale_among(@bridges.items(), @diagram) }
 
 spec fn stale_among(bridges: [Bridge], now: Diagram) -> Int {
-  bridges.count(
-    bridge => now.arcs.get(bridge.index) is some(arc)
-      and now.table.working(arc.piece) != bridge.working
-  )
+  opaque
+
+  claim result >= 0
+
+  bridges.count(bridge => not bridge.is_fresh(now))
+}
+
+spec fn Bridge.is_fresh(self, now: Diagram) -> Bool {
+  @index < now.arcs.size and now.table.has_working(now.arcs[@index].piece, @working)
+}
+
+proof fn one_more_bridge(fewer: [Bridge], bridge: Bridge, more: [Bridge], now: Diagram) {
+  require is_permutation(more, fewer + [bridge])
+  claim stale_among(more, now) == stale_among(fewer, now) + if bridge.is_fresh(now) { 0 } else { 1 }
 }

@@ -225,3 +225,12 @@ proof fn product_is_recipe<S: Key + Copy + Owned>(given: [Word<S>], factors: [Li
   product_is_recipe(given, factors[..factors.size - 1])
   factor_has_move(given, last, given.size)
 }
+
+pub proof fn substituted_in_one_pass(given: [Word<Int>], recipe: [Move<Int>]) {
+  require every move in recipe { 0 <= move.symbol() < given.size }
+  decreases recipe.size
+  claim substituted(given, recipe)
+    == recipe.flat_map(move => directed(move, given[move.symbol()].moves))
+
+  if recipe.size > 0 { substituted_in_one_pass(given, recipe[..recipe.size - 1]) }
+}
