@@ -135,15 +135,25 @@ fn Sliding.settle_shortest(edit self) {
   claim work_left(@diagram.arcs) < work_left((old @diagram).arcs)
     or (@waiting == old @waiting and @stale_count() < (old self).stale_count())
 
-  bridge = @bridges.pop(is_shorter) else never
-  prove @is_tidy(bridge.index)
+  bridge = @take_shortest()
   if @working(bridge.index) == bridge.working {
     @merge_ends(bridge.index)
   } else {
     // It has crossed other bridges while it waited, so it may no longer be the shortest.
-    proof one_more_bridge(@bridges.items(), bridge, (old @bridges).items(), @diagram)
     @queue(bridge.index)
   }
+}
+
+fn Sliding.take_shortest(edit self) -> Bridge {
+  require @bridges.size > 0
+  proved require @is_tidy(none)
+  claim never panics
+  claim @is_tidy(result.index)
+  claim result.is_fresh(@diagram) or @stale_count() < (old self).stale_count()
+
+  bridge = @bridges.pop(is_shorter) else never
+  proof one_more_bridge(@bridges.items(), bridge, (old @bridges).items(), @diagram)
+  bridge
 }
 
 fn Sliding.merge_ends(edit self, bridge: Size) {
