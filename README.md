@@ -1,6 +1,6 @@
 # freegroup
 
-A Stet package for words of reversible moves, such as paths round obstacles, in which a move followed by its undoing disappears. It multiplies, inverts and substitutes, finds repeated roots, recognizes the same loop started elsewhere, and decides whether given words can be combined into another.
+A Stet package for words of reversible moves, such as paths round obstacles, in which a move followed by its undoing disappears. It multiplies, inverts and substitutes, finds repeated roots, recognizes the same loop started elsewhere, and decides whether given words can be combined into another, how, and whether that's the only way.
 
 Add it to your program with `stet add DIR local/freegroup`, where DIR is this folder.
 
@@ -51,30 +51,50 @@ A symbol can be any owned value that can be copied and be a Map's key, such as a
 | `is_conjugate_to(word)`, `conjugator_to(word)` | Says whether some path does that to give the other word, or returns such a path. |
 | `Subgroup.of(words)` | Folds the words into a graph, by Stallings' method. |
 | `has(target)` | Says whether the target is a product of a Subgroup's words and their inverses. |
+| `Recipes.of(words)` | Prepares the words for the next three calls. If you only need a yes or a no, a Subgroup is cheaper. |
+| `recipe_for(target)` | Returns a recipe, or none if the target can't be built. It may fail with `RecipeTooLong`. |
+| `rank()` | Returns the fewest words, not necessarily yours, that build exactly the same targets. |
+| `relation()` | Returns a recipe for the empty word that isn't itself empty, or none if no target has two recipes. It may fail with `RecipeTooLong`. |
 
-Folding n moves takes O(n log n) steps, and the rest take time in proportion to the moves that they read and write. A million moves fold in about a second and 200 MB, or 400 MB if their symbols are short Texts.
+Folding n moves takes O(n log n) steps, and the other calls on a Word or a Subgroup take time in proportion to the moves that they read and write. A million moves fold in about a second and 200 MB, or 400 MB if their symbols are short Texts.
+
+## Recipes
+A recipe is a `Word<Int>` whose symbols are positions in your list, counted from 0. Substituting your words into it gives the target. It needn't be the shortest, but the empty target has the empty recipe, and any other given word or its inverse has a recipe of one move. It never names an empty word, or one that equals an earlier word or its inverse, though a relation may. Preparing a million moves takes a second or two, and 300 to 700 MB.
+
+Short words can need an astronomically long recipe, so `recipe_for` and `relation` take a limit, `max_size:`, which is 1,000,000 moves by default.
+- The call fails with `RecipeTooLong` if the recipe that it finds is over the limit. Exactly the limit is allowed.
+- **It may also fail if its working passes both your limit and 1,000,000 moves.** The working is all the moves of the pieces that the recipe is put together from, before any are cancelled. Past that point it still tries, but gives up once it has written ten times your limit in moves, which is never less than 10 million or more than 50 million.
+- **Either way, a shorter recipe may still exist.**
+- The same words, target and limit always give the same answer, and raising the limit never changes or loses a recipe.
+- An answer of none doesn't depend on the limit.
 
 ## What's proved
 - No stored word has a move next to its own inverse.
 - A word times its inverse is empty. Multiplying by the empty word changes nothing, and nor does regrouping a product.
 - A product, an inverse, a power or a substitution is what's left of writing its moves out and cancelling. A power is refused exactly when that's over `max_size`.
 - A target is accepted exactly when some product of the given words and their inverses reduces to it. So the empty word, the given words and their inverses always are.
+- Substituting the given words into a recipe gives exactly the target, and no recipe or relation is over the limit.
+- `recipe_for` returns none exactly when `has` refuses the target, whatever the limit.
+- A relation is never empty, and always gives the empty word. `relation` returns none exactly when there's none, whatever the limit, which is exactly when the rank is the length of the list.
 - Every word but the empty one has a root, whose power is that word, and no higher exponent gives it. `nth_root` finds a root exactly when there is one.
 - Two words are called conjugate exactly when some path turns one into the other, and the path that's returned does. From a word to itself, that path is empty.
-- The calls that make words, find roots or conjugates, fold words or test a target always end, and don't panic. The only exceptions are a degree below 1 in `nth_root`, whatever your closure does in `substitute`, and recursive symbols, as described below.
+- The calls that make words, find roots or conjugates, fold words, test a target or find recipes and relations always end, and don't panic. The only exceptions are a degree below 1 in `nth_root`, whatever your closure does in `substitute`, and recursive symbols, as described below.
 
 ### Where the proofs stop
-- They assume that the claims of Stet's std and graph packages hold, and that memory doesn't run out. A fold of 2^31 moves or more can fill its tables, and then stops as if memory had run out.
+- They assume that the claims of Stet's std and graph packages hold, and that memory doesn't run out. A fold of 2^31 moves or more can fill its tables, and then stops as if memory had run out. Recipes has larger tables, which can fill sooner.
 - Generic code is proved for one type at a time. Here that's Int, Char, Text, `Word<Text>`, and the sample variant and record in test/symbols.stet. To have a call's claims proved for your own symbols, put a claim that relies on them on your own function, as test/symbols.stet does. Your proofs can't cite the laws in proved.stet, such as the one on regrouping.
 - Comparing recursive symbols can run out of stack, if they're very deep. So with those, `must not panic` is refused, and your `never panics` needs `except ["deep values"]`.
-- The result of `substitute` is only proved for closures that this project passes, and that edit nothing and use no ports. That it ends without a panic is only proved for the closure in proved.stet's `replace_symbol`.
+- The result of `substitute` is only proved for closures that this project passes, and that edit nothing, use no ports and can't panic. That it ends without a panic is only proved for the closure in proved.stet's `replace_symbol`.
 
-`stet add` still lists the package's panics, run-time checks and two loops, since it doesn't read the claims that rule them out. The degree of `nth_root` is the only check that a caller can make fail.
+`stet add` still lists the package's panics, run-time checks and four loops, since it doesn't read the claims that rule them out. The degree of `nth_root` is the only check that a caller can make fail.
 
 ## What's only tested
 - `substitute` calls its closure once for each move, in order, and stops at the first failure.
+- A recipe or a relation is only refused as too long by the rules above. The proofs would allow that failure for any that exists.
+- Which recipe you get: the empty and one-move ones, that no empty or repeated word is named, and that a higher limit gives the same one.
+- That the rank is the fewest words that will do. It's compared with a slow model's.
 - Words and failures print as described.
 - A program that adds the package can be released and run. test/importer.sh tries the example above, and a program that makes every call with each of those six types of symbol under `must not panic` and `must terminate`. test/odd_importers.sh makes them with recursive symbols.
-- Words of a million moves don't take too long. test/large.stet prints its timings, and allows 30 s for each group of calls, which takes under a second. That catches a quadratic method, and not a small slowdown. Memory is only measured by hand.
+- Words of a million moves don't take too long. test/large.stet and test/large_recipes.stet print their timings, and allow 30 s for each group of calls, which takes two seconds at most. That catches a quadratic method, and not a small slowdown. Memory is only measured by hand.
 
 The tests also compare the calls with a slow model that works on text.
