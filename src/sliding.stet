@@ -136,7 +136,7 @@ fn Sliding.settle_shortest(edit self) {
     or (@waiting == old @waiting and @stale_count() < (old self).stale_count())
 
   bridge = @take_shortest()
-  if @working(bridge.index) == bridge.working {
+  if @is_unchanged(bridge) {
     @merge_ends(bridge.index)
   } else {
     // It has crossed other bridges while it waited, so it may no longer be the shortest.
@@ -145,15 +145,22 @@ fn Sliding.settle_shortest(edit self) {
 }
 
 fn Sliding.take_shortest(edit self) -> Bridge {
-  require @bridges.size > 0
-  proved require @is_tidy(none)
+  proved require @is_tidy(none) and @bridges.size > 0
   claim never panics
-  claim @is_tidy(result.index)
+  claim @is_tidy(result.index) and identical(@diagram, old @diagram) and @waiting == old @waiting
   claim result.is_fresh(@diagram) or @stale_count() < (old self).stale_count()
 
   bridge = @bridges.pop(is_shorter) else never
   proof one_more_bridge(@bridges.items(), bridge, (old @bridges).items(), @diagram)
   bridge
+}
+
+fn Sliding.is_unchanged(self, bridge: Bridge) -> Bool {
+  proved require bridge.index < @diagram.arcs.size
+  claim never panics
+  claim result == bridge.is_fresh(@diagram)
+
+  @working(bridge.index) == bridge.working
 }
 
 fn Sliding.merge_ends(edit self, bridge: Size) {
@@ -252,6 +259,7 @@ fn Sliding.queue(edit self, index: Size) {
   proved require @is_tidy(index)
   claim never panics
   claim @is_tidy(none) and @stale_count() == (old self).stale_count()
+  claim identical(@diagram, old @diagram) and @waiting == old @waiting
 
   bridge = Bridge { index, working: @working(index) }
   @bridges.push(bridge, is_shorter)
