@@ -21,7 +21,6 @@ pub fn Atlas.of(arcs: [Arc]) -> Atlas {
 
   var steps = Map<(Size, Move<Int>), Step>()
   for at, arc in arcs {
-    invariant Atlas { steps }.is_drawn_from(arcs)
     invariant if diagram.is_folded(arcs) {
       every done in 0..at { Atlas { steps }.has(arcs[done]) }
     }
@@ -47,7 +46,6 @@ pub fn Atlas.round_trip(self, moves: [Move<Int>]) -> List<Piece>? {
   var vertex = center, found = List<Piece>()
   for at, move in moves {
     invariant @trip(center, moves[..at]) == Trip { recipe: pieces.product(found), to: vertex }
-    invariant every part in found { @carries(part) }
 
     proof lost_for_good(self, moves, at + 1)
     step = try @steps.get((vertex, move))

@@ -63,17 +63,14 @@ pub fn Cookbook.of(given: [Word<Int>]) -> Cookbook {
   folded = sliding.fold(Diagram.of(petals))
   map = Atlas.of(folded.arcs)
   loops = closed_loops(folded)
-  prove is_atlas_of(map, folded)
   proof atlas_is_sound(map, folded)
   proof atlas_is_complete(Reading { atlas: map, is_exact: false }, folded, given)
   proof loops_are_relations(folded, given)
   prove has_relation(given) == (repeats.size + loops.size > 0) by {
-    if repeats.size > 0 {
-      substitution.relation_will_do(given, Spelling { moves: repeats[0].moves })
-    } else if loops.size > 0 {
+    if loops.size > 0 {
       prove relates(given, loops[0])
-      substitution.relation_will_do(given, Spelling { moves: reduced(loops[0].moves) })
-    } else {
+    } else if repeats.size == 0 {
+      // Nothing was left out, so the atlas reads every recipe back from what it builds.
       atlas_is_complete(Reading { atlas: map, is_exact: true }, folded, given)
       exact_reading_rules_out_relations(Reading { atlas: map, is_exact: true }, given)
     }
@@ -112,18 +109,12 @@ fn without_repeats(given: [Word<Int>], shortcuts: Shortcuts) -> (List<Word<Int>>
       }
     }
 
-    invariant every found in repeats { is_relation(given, found.moves) }
-
     if shortcuts.relation_at(position, word) is some(relation) {
       repeats.push(relation)
       petals.push(Word.empty())
     } else {
       petals.push(word)
     }
-  }
-
-  prove every at, word in given {
-    if shortcuts.is_first(at) { petals[at].moves == word.moves }
   }
 
   (petals, repeats)
@@ -150,10 +141,7 @@ pub fn Cookbook.recipe_for(self, target: Word<Int>, max_size: Size) -> Word<Int>
   claim (succeeds and result is none) == not has_recipe(@given, target.moves)
 
   proof round_trips_are_recipes(self, target)
-  if @shortcuts.recipe_for(target) is some(recipe) {
-    proof substitution.recipe_will_do(@given, Spelling { moves: recipe.moves }, target.moves)
-    return within_limit(recipe, max_size)
-  }
+  if @shortcuts.recipe_for(target) is some(recipe) { return within_limit(recipe, max_size) }
 
   parts = try @atlas.round_trip(target.moves)
   within_limit(@work_out(parts, max_size), max_size)

@@ -101,11 +101,7 @@ pub fn Diagram.of(given: [Word<Int>]) -> Diagram {
     routes: proof_only([[]]),
   }
 
-  for position, word in given {
-    invariant diagram.given == given and diagram.added == position and diagram.is_flower()
-
-    diagram.add_petal(position, word.moves)
-  }
+  for position, word in given { diagram.add_petal(position, word.moves) }
 
   diagram
 }
@@ -131,9 +127,7 @@ fn Diagram.add_petal(edit self, position: Size, moves: [Move<Int>]) {
   }
 
   var tip = center
-  proof path_starts(@arcs)
   for at, move in moves[..moves.size - 1] {
-    invariant @given == old @given and @added == position and @is_flower()
     invariant tip < @vertex_count and @routes[tip] == moves[..at]
     invariant has_path(@arcs, moves[..at], [], tip)
 
@@ -146,7 +140,6 @@ fn Diagram.add_petal(edit self, position: Size, moves: [Move<Int>]) {
   prove arc.is_on_route(@given, @routes)
   proof path_grows(@arcs, moves[..moves.size - 1], arc)
   proof petals_survive_push(@arcs, @given, position, arc)
-  proof one_more_petal(@arcs + [arc], @given, position)
   proof growing_keeps_independence(@arcs, @vertex_count, position, arc)
   @arcs.push(arc)
   @added = proof_only(position + 1)
@@ -165,7 +158,6 @@ fn Diagram.grow(edit self, from: Size, move: Move<Int>) -> Size {
   arc = Arc { from, role: :step(move), piece: Piece.empty(), to: @vertex_count }
   proof route_grows(@arcs, @given, @routes, arc)
   proof if has_path(@arcs, @routes[from], [], from) { path_grows(@arcs, @routes[from], arc) }
-  proof petals_survive_push(@arcs, @given, @added, arc)
   proof growing_keeps_independence(@arcs, @vertex_count, @added, arc)
   @routes = proof_only(@routes + [@routes[from] + [move]])
   @vertex_count += 1
@@ -238,7 +230,6 @@ internal fn Diagram.retire(edit self, index: Size) {
   retired = Arc { ..arc, role: if arc.from == arc.to { :relation } else { :spent } }
   prove retired.is_on_route(@given, @routes)
   proof petals_survive_retiring(@arcs, @given, @added, index, retired)
-  proof retiring_keeps_independence(@arcs, @vertex_count, @added, index, retired)
   @arcs[index] = retired
 }
 

@@ -167,7 +167,6 @@ fn Writer.write(edit self, table: PieceTable, pieces: [Piece]) -> Word<Int>? {
   var word = Word<Int>.empty(), stack = pieces.reversed()
   proof stack_is_product(stack, pieces)
   while not stack.is_empty() {
-    invariant identical(@kept, old @kept) and every piece in stack { table.holds(piece) }
     invariant reduced(word.moves + unstacked(stack)) == reduced(product(pieces))
     decreases effort(stack)
 

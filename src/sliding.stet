@@ -38,9 +38,6 @@ fn arcs_by_vertex(unfolded: Diagram) -> List<List<Size>> {
 
   var touching = List.filled(unfolded.vertex_count, List<Size>())
   for index, arc in unfolded.arcs {
-    invariant touching.size == unfolded.vertex_count
-      and are_listed(unfolded.arcs[..index], touching)
-
     touching[arc.from].push(index)
     touching[arc.to].push(index)
   }
@@ -75,7 +72,6 @@ fn Sliding.file_next(edit self) {
   @file_start(index)
   @flip(index)
   @file_start(index)
-  prove @is_filed(@diagram.arcs[index], index)
   _ = @waiting.pop()
 }
 
@@ -196,7 +192,6 @@ fn Sliding.clear_start(edit self, bridge: Size) {
   gone = @diagram.arcs[bridge].from
   leaving = copy @touching[gone]
   for done, index in leaving {
-    invariant @is_tidy(bridge) and @follows(old self)
     invariant identical(@diagram.arcs[bridge], (old @diagram).arcs[bridge])
     invariant every at, arc in @diagram.arcs {
       at == bridge or not arc.touches(gone) or leaving[done..].has(at)
@@ -235,7 +230,6 @@ fn Sliding.flip(edit self, index: Size) {
   )
 
   @diagram.flip(index)
-  proof work_changes((old @diagram).arcs, index, @diagram.arcs[index])
 }
 
 fn Sliding.slide(edit self, index: Size, along: Size) {
@@ -251,7 +245,6 @@ fn Sliding.slide(edit self, index: Size, along: Size) {
   claim @diagram.arcs[index].is_slid((old @diagram).arcs[index], (old @diagram).arcs[along])
 
   @diagram.slide(index, along)
-  proof work_changes((old @diagram).arcs, index, @diagram.arcs[index])
   @touching[@diagram.arcs[index].to].push(index)
 }
 

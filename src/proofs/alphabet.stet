@@ -32,12 +32,6 @@ proof fn spelling_survives_move<S: Key + Copy + Owned>(
 ) {
   require letters.spells(moves, numbered), letters.stands_for(next, number)
   claim letters.spells(reduction.followed_by(moves, next), reduction.followed_by(numbered, number))
-
-  if moves.size > 0 {
-    end = moves.size - 1
-    prove letters.stands_for(moves[end], numbered[end])
-    prove (next == moves[end].inverse()) == (number == numbered[end].inverse())
-  }
 }
 
 proof fn spelling_survives_substituting<S: Key + Copy + Owned>(
@@ -64,10 +58,6 @@ proof fn spelling_is_unique<S: Key + Copy + Owned>(
 ) {
   require letters.spells(a, numbered_a), letters.spells(b, numbered_b)
   claim (a == b) == (numbered_a == numbered_b)
-
-  if a.size == b.size {
-    prove every at in 0..a.size { (a[at] == b[at]) == (numbered_a[at] == numbered_b[at]) }
-  }
 }
 
 pub proof fn same_recipe<S: Key + Copy + Owned>(

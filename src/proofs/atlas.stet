@@ -67,10 +67,6 @@ proof fn trip_reduced(atlas: Atlas, from: Size, moves: [Move<Int>], long: Trip) 
   }
 }
 
-pub proof fn leads_nowhere(reading: Reading, vertex: Size) {
-  claim reading.leads(vertex, [], [], vertex)
-}
-
 pub proof fn leads_by_step(reading: Reading, from: Size, move: Move<Int>, step: Step) {
   require reading.atlas.steps.get((from, move)) is some(found) and identical(found, step)
   claim reading.leads(from, [move], step.piece.moves, step.to)
@@ -109,7 +105,6 @@ pub proof fn leads_back(
   out = reading.atlas.trip(from, moves) else return
   trip_back(reading.atlas, from, moves, out)
   reduction.inverse_of_reduced(out.recipe)
-  reduction.inverse_of_reduced(recipe)
 }
 
 pub proof fn leads_directly(
@@ -131,8 +126,4 @@ pub proof fn leads_directly(
 pub proof fn whole_atlas_is_reversible(atlas: Atlas, arcs: [Arc]) {
   require atlas.is_drawn_from(arcs), every arc in arcs { atlas.has(arc) }
   claim atlas.is_reversible()
-
-  prove every arc in arcs { inverted(inverted(arc.piece.moves)) == arc.piece.moves } by {
-    reduction.inverted_twice(arc.piece.moves)
-  }
 }

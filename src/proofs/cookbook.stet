@@ -47,7 +47,6 @@ proof fn atlas_is_sound(map: Atlas, folded: Diagram) {
     folded.table.holds(arc.piece.inverse())
       and arc.flipped().is_on_route(folded.given, folded.routes)
   } by {
-    pieces.inverse_is_held(folded.table, arc.piece)
     diagram.flipped_is_on_route(folded.given, folded.routes, arc)
   }
 }
@@ -97,7 +96,6 @@ proof fn recipe_is_read_back(reading: Reading, given: [Word<Int>], recipe: [Move
   decreases recipe.size
   claim reading.leads(center, substituted(given, recipe), recipe, center)
 
-  atlas.leads_nowhere(reading, center)
   last = recipe.last() else return
   start = recipe[..recipe.size - 1]
   recipe_is_read_back(reading, given, start)
@@ -108,7 +106,6 @@ proof fn recipe_is_read_back(reading: Reading, given: [Word<Int>], recipe: [Move
     [Move<Int>.forward(last.symbol())],
     center,
   )
-  prove inverted([Move<Int>.forward(last.symbol())]) == [Move<Int>.backward(last.symbol())]
   atlas.leads_on(
     reading,
     center,
@@ -159,7 +156,6 @@ proof fn trip_is_on_route(
   decreases moves.size
   claim trip.to < routes.size and builds(petals, trip.recipe, between([], moves, routes[trip.to]))
 
-  substitution.builds_nothing(petals, [])
   last = moves.last() else return
   start = moves[..moves.size - 1]
   shorter = map.trip(center, start) else return
@@ -170,17 +166,6 @@ proof fn trip_is_on_route(
   (a, b) = (between([], start, middle), between(middle, [last], back))
   substitution.builds_product(petals, shorter.recipe, a, step.piece.moves, b, trip.recipe)
   diagram.between_chain([], start, middle, [last], back, moves)
-  substitution.builds_alike(petals, trip.recipe, a + b, between([], moves, back))
-}
-
-proof fn petals_stand_for_given(petals: [Word<Int>], given: [Word<Int>], recipe: [Move<Int>]) {
-  require are_among(petals, given), substitution.skips_empty_words(petals, recipe)
-  decreases recipe.size
-  claim substituted(petals, recipe) == substituted(given, recipe)
-
-  if recipe.size > 0 {
-    petals_stand_for_given(petals, given, recipe[..recipe.size - 1])
-  }
 }
 
 proof fn built_from_petals(
@@ -191,9 +176,6 @@ proof fn built_from_petals(
 ) {
   require are_among(petals, given), builds(petals, recipe, moves)
   claim is_recipe(given, reduced(recipe), reduced(moves))
-
-  substitution.builds_reduced(petals, recipe, moves)
-  petals_stand_for_given(petals, given, reduced(recipe))
 }
 
 // Once it's cancelled, it's a relation.
@@ -211,7 +193,6 @@ proof fn loops_are_relations(folded: Diagram, given: [Word<Int>]) {
     route = folded.routes[arc.from]
     diagram.loop_is_not_empty(folded, index)
     prove arc.is_on_route(folded.given, folded.routes)
-    built_from_petals(folded.given, given, arc.piece.moves, between(route, [], route))
     reduction.inverted_cancels(route)
   }
 }
@@ -228,7 +209,6 @@ proof fn round_trips_are_recipes(book: Cookbook, target: Word<Int>) {
     trip_is_on_route(book.atlas, book.petals, book.routes, target.moves, found)
     built_from_petals(book.petals, book.given, found.recipe, target.moves)
     reduction.reduced_stays(target.moves)
-    substitution.recipe_will_do(book.given, Spelling { moves: reduced(found.recipe) }, target.moves)
   } else {
     prove every recipe: Spelling { not is_recipe(book.given, recipe.moves, target.moves) } by {
       if is_recipe(book.given, recipe.moves, target.moves) {

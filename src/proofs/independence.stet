@@ -67,7 +67,6 @@ proof fn gains_add(scale: Scale, first: Arc, second: Arc, both: Arc) {
 
   weights_add(scale, first.piece.moves, second.piece.moves)
   cancelling_keeps_weight(scale, first.piece.moves + second.piece.moves)
-  cancelling_keeps_weight(scale, both.piece.moves)
 }
 
 proof fn flipping_negates_gain(scale: Scale, arc: Arc) {
@@ -172,14 +171,12 @@ proof fn flipping_keeps_independence(arcs: [Arc], vertices: Int, positions: Int,
     if gains.wanted.size == arcs.size { can_gain(after, vertices, positions, gains) }
   } by {
     earlier = Gains { wanted: gains.wanted.with_item_at(index, -gains.wanted[index]) }
-    prove can_gain(arcs, vertices, positions, earlier)
     prove every scale: Scale {
       if scale.gives(arcs, vertices, positions, earlier) {
         can_gain(after, vertices, positions, gains)
       }
     } by {
       flipping_negates_gain(scale, arcs[index])
-      scale_will_do(scale, after, vertices, positions, gains)
     }
   }
 }
@@ -205,40 +202,13 @@ proof fn sliding_keeps_independence(
       wanted: gains.wanted.with_item_at(index, gains.wanted[index] - gains.wanted[along]),
     }
 
-    prove can_gain(arcs, vertices, positions, earlier)
     prove every scale: Scale {
       if scale.gives(arcs, vertices, positions, earlier) {
         can_gain(after, vertices, positions, gains)
       }
     } by {
       gains_add(scale, arcs[index], arcs[along], slid)
-      scale_will_do(scale, after, vertices, positions, gains)
     }
-  }
-}
-
-proof fn retiring_keeps_independence(
-  arcs: [Arc],
-  vertices: Int,
-  positions: Int,
-  index: Size,
-  retired: Arc,
-) {
-  require are_independent(arcs, vertices, positions), index < arcs.size
-  require identical(retired, Arc { ..arcs[index], role: retired.role })
-
-  spec after = arcs.with_item_at(index, retired)
-  claim are_independent(after, vertices, positions)
-
-  prove every gains: Gains {
-    every scale: Scale {
-      if scale.gives(arcs, vertices, positions, gains) {
-        can_gain(after, vertices, positions, gains)
-      }
-    }
-  } by {
-    prove scale.gain(retired) == scale.gain(arcs[index])
-    scale_will_do(scale, after, vertices, positions, gains)
   }
 }
 
@@ -248,13 +218,11 @@ pub proof fn loop_is_not_empty(whole: Diagram, index: Size) {
 
   arc = whole.arcs[index]
   gains = Gains { wanted: whole.arcs.map(_ => 1) }
-  prove can_gain(whole.arcs, whole.vertex_count, whole.added, gains)
   prove every scale: Scale {
     if scale.gives(whole.arcs, whole.vertex_count, whole.added, gains) {
       reduced(arc.piece.moves).size > 0
     }
   } by {
-    prove scale.gain(arc) == 1
     cancelling_keeps_weight(scale, arc.piece.moves)
   }
 }

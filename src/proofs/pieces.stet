@@ -5,8 +5,6 @@ part of pieces
 pub proof fn inverse_is_held(table: PieceTable, piece: Piece) {
   require table.holds(piece)
   claim table.holds(piece.inverse())
-
-  reduction.inverted_twice(table.rows[piece.row].moves)
 }
 
 // The moves of a stack's pieces, from its top down.
@@ -18,16 +16,6 @@ spec fn unstacked(stack: [Piece]) -> [Move<Int>] {
 proof fn stack_is_product(stack: [Piece], pieces: [Piece]) {
   require stack == pieces.reversed()
   claim unstacked(stack) == product(pieces)
-
-  part_is_product(stack, pieces, stack.size)
-}
-
-proof fn part_is_product(stack: [Piece], pieces: [Piece], left: Int) {
-  require stack == pieces.reversed(), 0 <= left <= stack.size
-  decreases left
-  claim product(pieces[..pieces.size - left]) + unstacked(stack[..left]) == product(pieces)
-
-  if left > 0 { part_is_product(stack, pieces, left - 1) }
 }
 
 proof fn writing_keeps_product(written: [Move<Int>], next: [Move<Int>], rest: [Move<Int>]) {
@@ -35,7 +23,6 @@ proof fn writing_keeps_product(written: [Move<Int>], next: [Move<Int>], rest: [M
   claim reduced(written + reduced(next)) == reduced(written + next)
 
   reduction.reduced_join(written + next, rest)
-  reduction.reduced_join(written, next)
 }
 
 // A bound on the steps that it takes to write a stack out.

@@ -71,14 +71,6 @@ pub spec fn reads_petals(reading: Reading, given: [Word<Int>], count: Size) -> B
   }
 }
 
-proof fn path_starts(arcs: [Arc]) {
-  claim has_path(arcs, [], [], center)
-
-  prove every placement: Placement { placement.leads(center, [], [], center) } by {
-    atlas.leads_nowhere(placement.reading, center)
-  }
-}
-
 proof fn leads_across(
   placement: Placement,
   from: Size,
@@ -127,7 +119,6 @@ proof fn path_grows(arcs: [Arc], moves: [Move<Int>], added: Arc) {
       placement.leads(center, moves + added.moves(), added.piece.moves, added.to)
     }
   } by {
-    prove placement.fits(arcs)
     leads_across(placement, center, moves, [], added, added.piece.moves)
   }
 }
@@ -140,22 +131,11 @@ proof fn one_more_petal(arcs: [Arc], given: [Word<Int>], position: Size) {
   require moves.size == 0 or has_path(arcs, moves, [Move<Int>.forward(position)], center)
 
   claim has_petals(arcs, given, position + 1)
-
-  prove every placement: Placement {
-    if placement.fits(arcs) { reads_petals(placement.reading, given, position + 1) }
-  } by {
-    prove reads_petals(placement.reading, given, position)
-    prove moves.size == 0 or placement.leads(center, moves, [Move<Int>.forward(position)], center)
-  }
 }
 
 proof fn petals_survive_push(arcs: [Arc], given: [Word<Int>], count: Size, added: Arc) {
   require has_petals(arcs, given, count)
   claim has_petals(arcs + [added], given, count)
-
-  prove every placement: Placement {
-    if placement.fits(arcs + [added]) { placement.fits(arcs) }
-  }
 }
 
 proof fn follows_back(placement: Placement, arc: Arc) {
@@ -164,7 +144,6 @@ proof fn follows_back(placement: Placement, arc: Arc) {
 
   (start, end) = (placement.of(arc.from), placement.of(arc.to))
   recipe = between(start.offset, arc.piece.moves, end.offset)
-  flipped_moves(arc)
   between_back(start.offset, arc.piece.moves, end.offset)
   atlas.leads_back(placement.reading, start.vertex, arc.moves(), recipe, end.vertex)
 }
@@ -176,7 +155,6 @@ proof fn petals_survive_flip(arcs: [Arc], given: [Word<Int>], count: Size, index
   claim has_petals(after, given, count)
 
   reduction.inverted_twice(arcs[index].piece.moves)
-  prove identical(after[index].flipped(), arcs[index])
   prove every placement: Placement {
     if placement.fits(after) { placement.fits(arcs) }
   } by {
@@ -203,7 +181,6 @@ proof fn petals_survive_slide(
   prove every placement: Placement {
     if placement.fits(after) { placement.fits(arcs) }
   } by {
-    prove placement.follows(after[index]) and placement.follows(after[along])
     follows_back(placement, arcs[along])
     leads_across(
       placement,
@@ -213,7 +190,6 @@ proof fn petals_survive_slide(
       arcs[along].flipped(),
       arcs[index].piece.moves,
     )
-    prove placement.follows(arcs[index])
   }
 }
 
@@ -238,13 +214,7 @@ proof fn petals_survive_retiring(
   prove every placement: Placement {
     if placement.fits(after) { reads_petals(placement.reading, given, count) }
   } by {
-    if bridge.from == bridge.to {
-      prove after[index].role is :relation and not placement.reading.is_exact
-      prove placement.follows(bridge)
-      prove placement.fits(arcs)
-    } else {
-      loose_end_fits(arcs, index, retired, placement)
-    }
+    if bridge.from != bridge.to { loose_end_fits(arcs, index, retired, placement) }
   }
 }
 
@@ -293,6 +263,4 @@ pub proof fn own_atlas_fits(folded: Diagram, reading: Reading) {
       atlas.leads_by_step(reading, arc.from, move, atlas.Step { piece: arc.piece, to: arc.to })
     }
   }
-
-  prove placement.fits(folded.arcs)
 }

@@ -2,7 +2,7 @@
 
 part of products
 
-pub proof fn builds<S: Key + Copy + Owned>(generators: [Word<S>], product: Product<S>) {
+proof fn builds<S: Key + Copy + Owned>(generators: [Word<S>], product: Product<S>) {
   require product.is_over(generators)
   claim can_build(generators, reduced(product.written_out()))
 }

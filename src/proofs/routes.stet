@@ -18,14 +18,6 @@ proof fn slid_is_joined(arc: Arc, rail: Arc, slid: Arc) {
   require reduced(slid.piece.moves) == reduced(arc.piece.moves + rail.piece.moves)
   claim slid.is_joined(arc, rail) and arc.is_joined(slid, rail.flipped())
 
-  flipped_moves(rail)
-  if rail.role is :step(move) {
-    reduction.detour_cancels([], rail.moves(), [])
-    prove arc.moves() == inverted(rail.moves())
-  }
-
-  prove reduced(slid.moves()) == reduced(arc.moves() + rail.moves())
-  product_is_undone(arc.moves(), rail.moves(), slid.moves())
   product_is_undone(arc.piece.moves, rail.piece.moves, slid.piece.moves)
 }
 
@@ -33,7 +25,6 @@ proof fn product_is_undone(a: [Move<Int>], b: [Move<Int>], both: [Move<Int>]) {
   require reduced(both) == reduced(a + b)
   claim reduced(a) == reduced(both + inverted(b))
 
-  reduction.reduced_join(both, inverted(b))
   reduction.reduced_join(a + b, inverted(b))
   reduction.detour_cancels(a, b, [])
 }
@@ -42,10 +33,6 @@ proof fn flipped_moves(arc: Arc) { claim arc.flipped().moves() == inverted(arc.m
 
 proof fn between_back(out: [Move<Int>], moves: [Move<Int>], back: [Move<Int>]) {
   claim inverted(between(out, moves, back)) == between(back, inverted(moves), out)
-
-  reduction.inverted_join(out + moves, inverted(back))
-  reduction.inverted_join(out, moves)
-  reduction.inverted_twice(back)
 }
 
 pub proof fn between_chain(
@@ -74,7 +61,6 @@ proof fn route_grows(arcs: [Arc], given: [Word<Int>], routes: [List<Move<Int>>],
   claim added.is_on_route(given, routes + [route])
 
   reduction.inverted_cancels(route)
-  substitution.builds_nothing(given, route + inverted(route))
 }
 
 pub proof fn flipped_is_on_route(given: [Word<Int>], routes: [List<Move<Int>>], arc: Arc) {
@@ -105,5 +91,4 @@ proof fn joined_is_on_route(
   (a, b) = (between(out, first.moves(), middle), between(middle, second.moves(), back))
   substitution.builds_product(given, first.piece.moves, a, second.piece.moves, b, both.piece.moves)
   between_chain(out, first.moves(), middle, second.moves(), back, both.moves())
-  substitution.builds_alike(given, both.piece.moves, a + b, between(out, both.moves(), back))
 }

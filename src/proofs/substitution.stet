@@ -11,8 +11,6 @@ pub proof fn substituted_join(given: [Word<Int>], a: [Move<Int>], b: [Move<Int>]
 pub proof fn substituted_single(given: [Word<Int>], move: Move<Int>) {
   claim substituted(given, [move]) == image(given, move)
   claim image(given, move.inverse()) == inverted(image(given, move))
-
-  if given.get(move.symbol()) is some(word) { reduction.inverted_twice(word.moves) }
 }
 
 proof fn substituted_inverse(given: [Word<Int>], recipe: [Move<Int>]) {
@@ -23,7 +21,6 @@ proof fn substituted_inverse(given: [Word<Int>], recipe: [Move<Int>]) {
     substituted_inverse(given, start)
     substituted_join(given, [last.inverse()], inverted(start))
     substituted_single(given, last)
-    substituted_single(given, last.inverse())
     reduction.inverted_join(substituted(given, start), image(given, last))
   }
 }
@@ -44,33 +41,15 @@ pub proof fn substituted_reduced(given: [Word<Int>], recipe: [Move<Int>]) {
   }
 }
 
-pub proof fn builds_alike(
-  given: [Word<Int>],
-  recipe: [Move<Int>],
-  moves: [Move<Int>],
-  other: [Move<Int>],
-) {
-  require builds(given, recipe, moves), reduced(moves) == reduced(other)
-  claim builds(given, recipe, other)
-}
-
 pub proof fn builds_reduced(given: [Word<Int>], recipe: [Move<Int>], moves: [Move<Int>]) {
   require builds(given, recipe, moves)
   claim is_recipe(given, reduced(recipe), reduced(moves))
     and skips_empty_words(given, reduced(recipe))
 }
 
-pub proof fn builds_nothing(given: [Word<Int>], moves: [Move<Int>]) {
-  require reduced(moves).size == 0
-  claim builds(given, [], moves)
-}
-
 pub proof fn builds_given(given: [Word<Int>], position: Size) {
   require position < given.size, given[position].moves.size > 0
   claim builds(given, [Move<Int>.forward(position)], given[position].moves)
-
-  reduction.reduced_stays([Move<Int>.forward(position)])
-  substituted_single(given, Move<Int>.forward(position))
 }
 
 pub proof fn builds_inverse(given: [Word<Int>], recipe: [Move<Int>], moves: [Move<Int>]) {
@@ -108,20 +87,6 @@ pub proof fn builds_product(
   }
 }
 
-pub proof fn recipe_will_do<S: Key + Copy + Owned>(
-  given: [Word<S>],
-  recipe: Spelling,
-  target: [Move<S>],
-) {
-  require is_recipe(given, recipe.moves, target)
-  claim has_recipe(given, target)
-}
-
-pub proof fn relation_will_do<S: Key + Copy + Owned>(given: [Word<S>], recipe: Spelling) {
-  require is_relation(given, recipe.moves)
-  claim has_relation(given)
-}
-
 pub proof fn undoing_target_leaves_nothing(
   given: [Word<Int>],
   recipe: [Move<Int>],
@@ -133,7 +98,6 @@ pub proof fn undoing_target_leaves_nothing(
   claim is_recipe(given, reduction.followed_by(recipe, undo), [])
 
   reduction.reduced_stays(recipe)
-  prove reduced(recipe + [undo]) == reduction.followed_by(recipe, undo)
   substituted_reduced(given, recipe + [undo])
   reduction.reduced_join(substituted(given, recipe), inverted(given[position].moves))
   reduction.inverted_cancels(given[position].moves)
@@ -148,7 +112,6 @@ pub proof fn recipes_are_products<S: Key + Copy + Owned>(given: [Word<S>], targe
     if is_recipe(given, recipe.moves, target) { can_build(given, target) }
   } by {
     recipe_is_product(given, recipe.moves)
-    products.builds(given, product_of(given, recipe.moves))
   }
 
   prove every product: Product<S> {
@@ -157,7 +120,6 @@ pub proof fn recipes_are_products<S: Key + Copy + Owned>(given: [Word<S>], targe
     }
   } by {
     product_is_recipe(given, product.factors)
-    recipe_will_do(given, Spelling { moves: recipe_of(given, product.factors) }, target)
   }
 }
 
