@@ -51,6 +51,12 @@ test "an astronomical recipe is too long, and doesn't spoil the others" {
   expect recipes.recipe_for(given[100]) == Word<Int>.single(100)
 }
 
+test "long pieces may cancel to a recipe that's within a low limit" {
+  given = doubling_words()
+  expect Recipes.of(given).recipe_for(given[15].times(given[14]), 2)
+    == Word<Int>.of([:forward(15), :forward(14)])
+}
+
 test "a target that can't be built is refused, however long its start would be" {
   y = Word<Text>.single("y")
   recipes = Recipes.of(doubling_words() + [y.power(2)])
