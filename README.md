@@ -59,7 +59,7 @@ A symbol can be any owned value that can be copied and be a Map's key, such as a
 Folding n moves takes O(n log n) steps, and the other calls on a Word or a Subgroup take time in proportion to the moves that they read and write. A million moves fold in about a second and 200 MB, or 400 MB if their symbols are short Texts.
 
 ## Recipes
-A recipe is a `Word<Int>` whose symbols are positions in your list, counted from 0. Substituting your words into it gives the target. It needn't be the shortest, but the empty target has the empty recipe, and any other given word or its inverse has a recipe of one move. It never names an empty word, or one that equals an earlier word or its inverse, though a relation may. Preparing a million moves takes a second or two, and 300 to 700 MB.
+A recipe is a `Word<Int>` whose symbols are positions in your list, counted from 0. Substituting your words into it gives the target. It needn't be the shortest, but the empty target has the empty recipe, and any other given word or its inverse has a recipe of one move. It never names an empty word, or one that equals an earlier word or its inverse, though a relation may. Preparing a million moves takes a second or two, and 250 to 700 MB.
 
 Short words can need an astronomically long recipe, so `recipe_for` and `relation` take a limit, `max_size:`, which is 1,000,000 moves by default.
 - The call fails with `RecipeTooLong` if the recipe that it finds is over the limit. Exactly the limit is allowed.
@@ -95,6 +95,6 @@ Short words can need an astronomically long recipe, so `recipe_for` and `relatio
 - That the rank is the fewest words that will do. It's compared with a slow model's.
 - Words and failures print as described.
 - A program that adds the package can be released and run. test/importer.sh tries the example above, and a program that makes every call with each of those six types of symbol under `must not panic` and `must terminate`. test/odd_importers.sh makes them with recursive symbols.
-- Words of a million moves don't take too long. test/large.stet and test/large_recipes.stet print their timings, and allow 30 s for each group of calls, which takes two seconds at most. That catches a quadratic method, and not a small slowdown. Memory is only measured by hand.
+- Words of a million moves don't take too long. test/large.stet and test/large_recipes.stet print their timings, and allow 30 s for each group of calls, which takes up to about two seconds. That catches a quadratic method, and not a small slowdown. Memory is only measured by hand.
 
 The tests also compare the calls with a slow model that works on text.
