@@ -1,7 +1,7 @@
 # Notes
 
 ## Open questions
-None.
+- Is a shorter word what you want from `started_at` when a word's last move undoes its first? Carrying one move of `a b a⁻¹` to the end makes `b a⁻¹ a`, which rule 1 forbids, and the call may not fail. So for now the pair cancels and gives `b`, which is still the same loop. Keeping every move would take a call that returns a list, and not a word.
 
 ## Rules that must always hold
 1. No word that I hold has a move next to its own inverse.
@@ -15,6 +15,8 @@ None.
 9. Substituting my words into a recipe gives exactly my target, and no recipe is over my limit.
 10. I'm told "cannot be built" exactly when the yes-or-no test refuses the target, whatever the limit.
 11. A relation is never empty and always gives the empty word. I'm told "none" exactly when there's none, which is when the rank equals the length of my list.
+12. Starting a word at another move gives what I'd get by carrying the moves before that one to the end, and then crossing out as in rule 3. The package calls the result the same loop as my word.
+13. A start may be any integer, and none makes the call fail. It wraps round by my word's length, so 0 or any multiple of that gives my word back.
 
 ## Other rules
 - The empty word can be built from any words, even from none. Empty and repeated words may be given, and change nothing.
