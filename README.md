@@ -14,6 +14,7 @@ fn main() {
 
   Console.print("{ab.inverse()}")  // b⁻¹ a⁻¹
   Console.print("{ab.times(ab.inverse())}")  // ε
+  Console.print("{ab.started_at(1)}")  // b a
   Console.print("{ab.is_conjugate_to(b.times(a))}")  // true
   if ab.power(3).root() is some(root) {
     Console.print("{root.base}, {root.exponent} times")  // a b, 3 times
@@ -48,6 +49,7 @@ A symbol can be any owned value that can be copied and be a Map's key, such as a
 | `root()` | Returns the `base` and the highest `exponent` that give this word, or none if it's empty. |
 | `nth_root(degree)` | Returns the word whose `power(degree)` is this one, or none. A degree below 1 panics. |
 | `conjugated_by(path)` | Returns path · word · path⁻¹, which is the same loop started elsewhere. |
+| `started_at(start)` | Returns the same loop from the move at that position, by carrying the moves before it to the end. Its rules are below. |
 | `is_conjugate_to(word)`, `conjugator_to(word)` | Says whether some path does that to give the other word, or returns such a path. |
 | `Subgroup.of(words)` | Folds the words into a graph, by Stallings' method. |
 | `has(target)` | Says whether the target is a product of a Subgroup's words and their inverses. |
@@ -57,6 +59,14 @@ A symbol can be any owned value that can be copied and be a Map's key, such as a
 | `relation()` | Returns a recipe for the empty word that isn't itself empty, or none if no target has two recipes. It may fail with `RecipeTooLong`. |
 
 Folding n moves takes O(n log n) steps, and the other calls on a Word or a Subgroup take time in proportion to the moves that they read and write. A million moves fold in about a second and 200 MB, or 400 MB if their symbols are short Texts.
+
+## Starting a loop at another move
+`started_at` counts positions from 0, so `a b c d` started at 1 is `b c d a`. Your own word is left as it was.
+- The start may be any Int, and none makes the call fail. It wraps round by the word's length, so with four moves, 5 means the same as 1. A start of 0, or of any multiple of the length, gives your word back.
+- A negative start counts from the end, and wraps in the same way. So -1 carries the last move to the front.
+- The empty word stays empty.
+- **If your word's last move undoes its first, starting at any other move gives a shorter word,** since those moves meet and cancel. `a b a⁻¹` started at 1 is `b`, which is still the same loop. So to try each move in turn, give each start to your own word, and not to the last result.
+- The time is in proportion to the word's length, however large the start is.
 
 ## Recipes
 A recipe is a `Word<Int>` whose symbols are positions in your list, counted from 0. Substituting your words into it gives the target. It needn't be the shortest, but the empty target has the empty recipe, and any other given word or its inverse has a recipe of one move. It never names an empty word, or one that equals an earlier word or its inverse, though a relation may. Preparing a million moves takes a second or two, and 250 to 700 MB.

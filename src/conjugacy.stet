@@ -13,6 +13,17 @@ pub fn Word.conjugated_by(self, path: Word<S>) -> Word<S> {
   path.times(self).times(path.inverse())
 }
 
+// Returns this loop from the move at `start`, by carrying the moves before that one to the end. The
+// start wraps round, so -1 is the last move. If the word's two ends undo each other, they cancel
+// when they meet, and the result is shorter.
+pub fn Word.started_at(self, start: Int) -> Word<S> {
+  if @is_empty() { return self }
+  shift = start.floor_mod(@size())
+  carried = Word { moves: @moves[..shift] }
+  rest = Word { moves: @moves[shift..] }
+  rest.times(carried)
+}
+
 // Says whether the other word is the same loop started elsewhere, in linear time.
 pub fn Word.is_conjugate_to(self, other: Word<S>) -> Bool {
   claim never panics

@@ -31,6 +31,14 @@ pub fn words(letters: Str, max_size: Int) -> List<Text> {
 
 pub fn undo(letters: Str) -> Text { letters.bytes.reversed().map(opposite).utf8_lossy() }
 
+// Carries one letter at a time to the end, or to the front if the count is negative.
+pub fn carry(letters: Str, count: Int) -> Text {
+  if letters.is_empty() or count == 0 { return letters }
+  if count > 0 { return carry(letters[1..] + letters[..1], count - 1) }
+  last = letters.size - 1
+  carry(letters[last..] + letters[..last], count + 1)
+}
+
 // Generated tests draw from these. There are few, so that moves often cancel.
 pub table Letter | text: Str {
   a              | "a"
