@@ -21,6 +21,17 @@ fn tells_near_repeats_apart() -> Bool {
     and not almost.is_conjugate_to(run.times(symbol(2)).times(run))
 }
 
+fn starts_at_the_last_move() -> Bool {
+  run = symbol(0).power(999_999)
+  run.times(symbol(1)).started_at(999_999) == symbol(1).times(run)
+}
+
+// The start is near the lowest Int, and wraps round to the one move that doesn't cancel.
+fn starts_past_a_long_stem() -> Bool {
+  word = symbol(1).conjugated_by(symbol(0).power(size / 2))
+  word.started_at(Int.min_value() / word.size() * word.size() + size / 2) == symbol(1)
+}
+
 // One root is long because it doesn't repeat, and the other because it repeats so often.
 fn finds_long_roots() -> Bool {
   var rng = random.new(3)
@@ -65,6 +76,8 @@ fn main() {
   time_case("cancelling and substituting", cancels_and_substitutes)
   time_case("multiplying one at a time", multiplies_one_at_a_time)
   time_case("roots and conjugacy", tells_near_repeats_apart)
+  time_case("starting at the last move", starts_at_the_last_move)
+  time_case("starting past a long stem", starts_past_a_long_stem)
   time_case("long roots", finds_long_roots)
   time_case("folding to one vertex", folds_to_one_vertex)
   time_case("folding hardly at all", folds_hardly_at_all)
