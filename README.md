@@ -88,7 +88,8 @@ Short words can need an astronomically long recipe, so `recipe_for` and `relatio
 - A relation is never empty, and always gives the empty word. `relation` returns none exactly when there's none, whatever the limit, which is exactly when the rank is the length of the list.
 - Every word but the empty one has a root, whose power is that word, and no higher exponent gives it. `nth_root` finds a root exactly when there is one.
 - Two words are called conjugate exactly when some path turns one into the other, and the path that's returned does. From a word to itself, that path is empty.
-- The calls that make words, find roots or conjugates, fold words, test a target or find recipes and relations always end, and don't panic. The only exceptions are a degree below 1 in `nth_root`, whatever your closure does in `substitute`, and recursive symbols, as described below.
+- For any start, `started_at` gives what's left of carrying the moves round and cancelling, and the package calls that the same loop as your word. A start of 0, or of any multiple of the length, gives your word back. The length stays the same, unless the word's last move undoes its first.
+- The calls that make words, start them at another move, find roots or conjugates, fold words, test a target or find recipes and relations always end, and don't panic. The only exceptions are a degree below 1 in `nth_root`, whatever your closure does in `substitute`, and recursive symbols, as described below.
 
 ### Where the proofs stop
 - They assume that the claims of Stet's std and graph packages hold, and that memory doesn't run out. A fold of 2^31 moves or more can fill its tables, and then stops as if memory had run out. Recipes has larger tables, which can fill sooner.

@@ -50,6 +50,42 @@ pub proof fn moves_have_two_directions<S: Key + Copy + Owned>(symbol: S) {
   claim Move<S>.backward(symbol).symbol() == symbol
 }
 
+// Wherever a word is started, the package calls the result the same loop.
+pub proof fn any_start_is_the_same_loop<S: Key + Copy + Owned>(word: Word<S>, start: Int) {
+  claim word.is_conjugate_to(word.started_at(start))
+  claim word.started_at(start).is_conjugate_to(word)
+
+  shift = if word.is_empty() { 0 } else { start.floor_mod(word.size()) }
+  (carried, rest) = (word.moves[..shift], word.moves[shift..])
+  reduction.reduced_stays(word.moves)
+  reduction.reduced_stays(carried)
+  reduction.reduced_stays(rest)
+  reduction.conjugating_swaps(carried, rest)
+  reduction.conjugating_swaps(rest, carried)
+  started = word.started_at(start)
+  prove reduction.conjugated(word.moves, Word.of(rest).moves) == started.moves
+  prove reduction.conjugated(started.moves, Word.of(carried).moves) == word.moves
+}
+
+// A start of 0, or of any multiple of the word's length, gives the word back.
+pub proof fn whole_turns_change_nothing<S: Key + Copy + Owned>(word: Word<S>, start: Int) {
+  require word.is_empty() or start % word.size() == 0
+  claim word.started_at(start) == word
+
+  reduction.reduced_stays(word.moves)
+}
+
+// A new start loses no move, unless the word's last move undoes its first.
+pub proof fn starting_loses_no_move<S: Key + Copy + Owned>(word: Word<S>, start: Int) {
+  require reduction.is_core(word.moves)
+  claim word.started_at(start).size() == word.size()
+
+  if not word.is_empty() {
+    shift = start.floor_mod(word.size())
+    reduction.reduced_stays(word.moves[shift..] + word.moves[..shift])
+  }
+}
+
 // A function that takes a closure is only proved if something calls it.
 pub fn replace_symbol(word: Word<Int>, replaced: Int, image: Word<Int>) -> Word<Int> {
   // These can't go on `substitute` itself, since a user's closure may panic or never end.
@@ -127,6 +163,9 @@ proof fn all_laws<S: Key + Copy + Owned>(word: Word<S>, symbol: S) {
   pair_disappears(word.moves, Move<S>.forward(symbol), word.moves)
   other_moves_stay(word.moves)
   moves_have_two_directions(symbol)
+  any_start_is_the_same_loop(word, 0)
+  whole_turns_change_nothing(word, 0)
+  starting_loses_no_move(Word.single(symbol), 0)
   accepts_just_the_products([word], word)
   accepts_what_it_was_given([word], word)
   refuses_the_same_targets([word], word, 0)

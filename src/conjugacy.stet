@@ -17,6 +17,14 @@ pub fn Word.conjugated_by(self, path: Word<S>) -> Word<S> {
 // start wraps round, so -1 is the last move. If the word's two ends undo each other, they cancel
 // when they meet, and the result is shorter.
 pub fn Word.started_at(self, start: Int) -> Word<S> {
+  claim never panics
+  claim terminates
+  claim if @is_empty() {
+    result.is_empty()
+  } else {
+    result.moves == reduced(rotated(@moves, start.floor_mod(@size())))
+  }
+
   if @is_empty() { return self }
   shift = start.floor_mod(@size())
   carried = Word { moves: @moves[..shift] }

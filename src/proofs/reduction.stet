@@ -90,6 +90,14 @@ pub proof fn reduced_middle<S: Key + Copy + Owned>(a: [Move<S>], middle: [Move<S
   reduced_left(a + middle, b)
 }
 
+// A loop's second part is the path that brings that part to the front.
+pub proof fn conjugating_swaps<S: Key + Copy + Owned>(a: [Move<S>], b: [Move<S>]) {
+  claim conjugated(reduced(a + b), b) == reduced(b + a)
+
+  reduced_middle(b, a + b, inverted(b))
+  detour_cancels(b + a, b, [])
+}
+
 // However often a lasso is repeated, its stem is only travelled at the start and at the end.
 pub proof fn repeated_lasso<S: Key + Copy + Owned>(stem: [Move<S>], core: [Move<S>], count: Int) {
   require count >= 1, core.size > 0, is_core(core), is_reduced(stem + core + inverted(stem))
