@@ -34,6 +34,14 @@ fn is_same_loop<S: Key + Copy + Owned>(word: Word<S>, other: Word<S>) -> Bool {
   word.is_conjugate_to(other)
 }
 
+fn from_move<S: Key + Copy + Owned>(word: Word<S>, start: Int) -> Word<S> {
+  claim never panics
+  claim terminates
+  claim if word.is_empty() { result.is_empty() }
+
+  word.started_at(start)
+}
+
 fn can_build<S: Key + Copy + Owned>(given: [Word<S>], target: Word<S>) -> Bool {
   claim never panics
   claim terminates
@@ -107,6 +115,12 @@ fn finds_conjugates<S: Key + Copy + Owned>(a: Word<S>, b: Word<S>) -> Bool {
   a.times(b).conjugated_by(path) == b.times(a) and not is_same_loop(a, b)
 }
 
+fn starts_elsewhere<S: Key + Copy + Owned>(a: Word<S>, b: Word<S>) -> Bool {
+  from_move(a.times(b), Int.max_value()) == b.times(a)
+    and from_move(a.times(b), Int.min_value()) == a.times(b)
+    and from_move(b.conjugated_by(a), -1) == b
+}
+
 fn folds<S: Key + Copy + Owned>(a: Word<S>, b: Word<S>) -> Bool {
   given = [a.times(a), a.times(b)]
   can_build(given, a.inverse().times(b)) and not can_build(given, b)
@@ -140,6 +154,7 @@ fn try_symbols<S: Key + Copy + Owned + Shown>(kind: Str, first: S, second: S) {
   if not refuses_long_power(a) { fail Wrong { kind, what: "limit on a power" } }
   if not finds_roots(a, b) { fail Wrong { kind, what: "root" } }
   if not finds_conjugates(a, b) { fail Wrong { kind, what: "conjugate" } }
+  if not starts_elsewhere(a, b) { fail Wrong { kind, what: "start" } }
   if not folds(a, b) { fail Wrong { kind, what: "subgroup" } }
   if not finds_recipes(a, b) { fail Wrong { kind, what: "recipe" } }
   if not refuses_long_recipe(a) { fail Wrong { kind, what: "limit on a recipe" } }
