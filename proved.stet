@@ -57,14 +57,14 @@ pub proof fn any_start_is_the_same_loop<S: Key + Copy + Owned>(word: Word<S>, st
 
   shift = if word.is_empty() { 0 } else { start.floor_mod(word.size()) }
   (carried, rest) = (word.moves[..shift], word.moves[shift..])
-  reduction.reduced_stays(word.moves)
   reduction.reduced_stays(carried)
   reduction.reduced_stays(rest)
+
+  // The moves that aren't carried are a path that turns the word into the result.
   reduction.conjugating_swaps(carried, rest)
+
+  // The carried moves are one that turns it back.
   reduction.conjugating_swaps(rest, carried)
-  started = word.started_at(start)
-  prove reduction.conjugated(word.moves, Word.of(rest).moves) == started.moves
-  prove reduction.conjugated(started.moves, Word.of(carried).moves) == word.moves
 }
 
 // A start of 0, or of any multiple of the word's length, gives the word back.
