@@ -55,7 +55,7 @@ pub proof fn any_start_is_the_same_loop<S: Key + Copy + Owned>(word: Word<S>, st
   claim word.is_conjugate_to(word.started_at(start))
   claim word.started_at(start).is_conjugate_to(word)
 
-  shift = if word.is_empty() { 0 } else { start.floor_mod(word.size()) }
+  shift = if word.is_empty() { 0 } else { start.floor_mod(word.moves.size) }
   (carried, rest) = (word.moves[..shift], word.moves[shift..])
   reduction.reduced_stays(carried)
   reduction.reduced_stays(rest)
@@ -69,7 +69,7 @@ pub proof fn any_start_is_the_same_loop<S: Key + Copy + Owned>(word: Word<S>, st
 
 // A start of 0, or of any multiple of the word's length, gives the word back.
 pub proof fn whole_turns_change_nothing<S: Key + Copy + Owned>(word: Word<S>, start: Int) {
-  require word.is_empty() or start % word.size() == 0
+  require word.is_empty() or start % word.moves.size == 0
   claim word.started_at(start) == word
 
   reduction.reduced_stays(word.moves)
@@ -78,10 +78,10 @@ pub proof fn whole_turns_change_nothing<S: Key + Copy + Owned>(word: Word<S>, st
 // A new start loses no move, unless the word's last move undoes its first.
 pub proof fn starting_loses_no_move<S: Key + Copy + Owned>(word: Word<S>, start: Int) {
   require reduction.is_core(word.moves)
-  claim word.started_at(start).size() == word.size()
+  claim word.started_at(start).moves.size == word.moves.size
 
   if not word.is_empty() {
-    shift = start.floor_mod(word.size())
+    shift = start.floor_mod(word.moves.size)
     reduction.reduced_stays(word.moves[shift..] + word.moves[..shift])
   }
 }

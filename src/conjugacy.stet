@@ -22,7 +22,7 @@ pub fn Word.started_at(self, start: Int) -> Word<S> {
   claim if @is_empty() {
     result.is_empty()
   } else {
-    result.moves == reduced(rotated(@moves, start.floor_mod(@size())))
+    result.moves == reduced(rotated(@moves, start.floor_mod(@moves.size)))
   }
 
   if @is_empty() { return self }
