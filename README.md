@@ -83,25 +83,27 @@ Short words can need an astronomically long recipe, so `recipe_for` and `relatio
 - A word times its inverse is empty. Multiplying by the empty word changes nothing, and nor does regrouping a product.
 - A product, an inverse, a power or a substitution is what's left of writing its moves out and cancelling. A power is refused exactly when that's over `max_size`.
 - A target is accepted exactly when some product of the given words and their inverses reduces to it. So the empty word, the given words and their inverses always are.
-- Substituting the given words into a recipe gives exactly the target, and no recipe or relation is over the limit.
+- If you get a recipe, substituting the given words into it gives exactly the target. No recipe or relation that you get is over the limit.
 - `recipe_for` returns none exactly when `has` refuses the target, whatever the limit.
-- A relation is never empty, and always gives the empty word. `relation` returns none exactly when there's none, whatever the limit, which is exactly when the rank is the length of the list.
+- If you get a relation, it isn't empty, and it gives the empty word. Whatever the limit, `relation` returns none exactly when the words have no relation. That's also exactly when the rank is the length of the list.
 - Every word but the empty one has a root, whose power is that word, and no higher exponent gives it. `nth_root` finds a root exactly when there is one.
 - Two words are called conjugate exactly when some path turns one into the other, and the path that's returned does. From a word to itself, that path is empty.
 - For any start, `started_at` gives what's left of carrying the moves round and cancelling, and the package calls that the same loop as your word. A start of 0, or of any multiple of the length, gives your word back. The length stays the same, unless the word's last move undoes its first.
-- The calls that make words, start them at another move, find roots or conjugates, fold words, test a target or find recipes and relations always end, and don't panic. The only exceptions are a degree below 1 in `nth_root`, whatever your closure does in `substitute`, and recursive symbols, as described below.
+- The calls that make words, start them at another move, find roots or conjugates, fold words, test a target or find recipes and relations always end, and don't panic. The exceptions are a degree below 1 in `nth_root`, and what's said below about memory, recursive symbols and `substitute`.
 
 ### Where the proofs stop
-- They assume that the claims of Stet's std and graph packages hold, and that memory doesn't run out. A fold of 2^31 moves or more can fill its tables, and then stops as if memory had run out. Recipes has larger tables, which can fill sooner.
-- Generic code is proved for one type at a time. Here that's Int, Char, Text, `Word<Text>`, and the sample variant and record in test/symbols.stet. To have a call's claims proved for your own symbols, put a claim that relies on them on your own function, as test/symbols.stet does. Your proofs can't cite the laws in proved.stet, such as the one on regrouping.
+- They don't promise you a recipe or a relation. A call that failed with `RecipeTooLong` whenever one existed would still meet them.
+- They assume that the claims of Stet's std and graph packages hold.
+- They set no bound on time or memory. With a very high limit, even a recipe of two moves can take minutes or gigabytes to find. A fold of 2^31 moves or more can fill its tables, and then stops as if memory had run out. Recipes has larger tables, which can fill sooner.
+- Generic code is proved for one type at a time. Here that's Int, Char, Text, `Word<Text>`, and the sample variant and record in test/symbols.stet. To have a call's claims proved for your own symbols, put a claim that relies on them on your own function, as test/symbols.stet does. **For some types, such as Duration or a Text of 1 to 20 bytes, that proof fails today,** so such a claim or a `must` line can stop your release (see REVIEWS.md). Your proofs can't cite the laws in proved.stet, such as the one on regrouping.
 - Comparing recursive symbols can run out of stack, if they're very deep. So with those, `must not panic` is refused, and your `never panics` needs `except ["deep values"]`.
-- The result of `substitute` is only proved for closures that this project passes, and that edit nothing, use no ports and can't panic. That it ends without a panic is only proved for the closure in proved.stet's `replace_symbol`.
+- `substitute` is proved for one closure at a time, so the proofs here don't cover yours. Its result is proved for this project's sample closures that edit nothing, use no ports and can't panic. That it ends without a panic is proved for just one, in proved.stet's `replace_symbol`.
 
-`stet add` still lists the package's panics, run-time checks and four loops, since it doesn't read the claims that rule them out. The degree of `nth_root` is the only check that a caller can make fail.
+`stet add` still lists the package's panics, run-time checks and four loops, since it doesn't read the claims that rule them out. Of those checks, a caller can only fail the one on the degree of `nth_root`. But `max_size` is a Size, so your own code panics if it passes a number below 0 or above 2^56.
 
 ## What's only tested
 - `substitute` calls its closure once for each move, in order, and stops at the first failure.
-- A recipe or a relation is only refused as too long by the rules above. The proofs would allow that failure for any that exists.
+- A recipe or a relation is only refused as too long by the rules under Recipes.
 - Which recipe you get: the empty and one-move ones, that no empty or repeated word is named, and that a higher limit gives the same one.
 - That the rank is the fewest words that will do. It's compared with a slow model's.
 - Words and failures print as described.
