@@ -44,3 +44,24 @@ README.md and NOTES.md allow each of these, but they could hurt a user.
 3. **A power with no limit can end the program.** `a.power(1 << 47)` stops it with "The program ran out of memory", and doesn't fail with `TooLong`. So does a higher exponent, if the limit allows it.
 4. **`nth_root(0)` panics,** and so does the caller of `recipe_for` if its limit is -1 or the highest Int, since a limit is a Size.
 5. **`started_at` can shorten a word,** so a loop that starts each result at 1 gets from `a b a⁻¹` to `b`, and never back. This is the open question in NOTES.md.
+
+## 2027-01-08, a second review, at ec5789f
+I looked where the review above didn't, and found no new bug. Its bug is still there, since its program fails to release in the same way.
+
+### What I tried
+- Other ways to import the package: through a second package, in constants, from many tasks at once, and built for JavaScript and Wasm. Those two builds passed test/symbols.stet's checks, and folded a million moves.
+- Releasing ten calls one at a time, under each of `must terminate`, `must not panic` and `must only panic explicitly`.
+- Releasing programs that have claims, and whose `substitute` closure prints, loops, recurses, can panic or substitutes again.
+- 14 types of symbol, such as optionals, tuples, arrays, Frozen, Box and Move. Six of them were also released with `must` lines.
+- Ten ways for an importer to get inside a word, such as editing `moves` or decoding JSON. The compiler refused them all.
+- 6,000 small random lists, each with five products of ten of its words. Every product got a recipe.
+- 12,000 targets in subgroups made from permutations of up to 20,000 points, where the rank and the answers are known.
+- About 30 more lists, mostly of many short words, and many of them dependent. At a million moves, the slowest took 2.3 s to fold and 5.5 s to prepare, which is two or three times what README.md gives.
+
+### More known gaps, for the owner to decide
+README.md allows both of these, but they could hurt a user.
+
+1. **If the words are dependent, a recipe can be far longer than it need be, so adding a word to the list can lose one.** Unlike in the first gap above, a higher limit doesn't bring the short recipe back.
+   - Let u be 610 `a`s and v be 987. Given u alone, the target u u has the recipe `0 0`. Given u and v, it fails with `RecipeTooLong` at the default limit, and a higher limit gives a recipe of 1,204,140 moves.
+   - Given `a a` and `a a a`, the target `a a a a` gets a recipe of 12 moves, and fails with a limit of 11, though `0 0` would do.
+2. **Substituting the words into a recipe, as README.md's example does, can take quadratic time.** Let w be n `b`s, one `a` and n `b⁻¹`s, and ask `Recipes.of([w])` for `w.power(n)`, which has 3n moves. For n = 100,000, the recipe is found in 0.3 s, but `recipe.substitute(position => given[position])` takes 50 s. For n = 30,000 it takes 3 s. README.md's "moves that they read" covers this only if each image is counted again at every use.
