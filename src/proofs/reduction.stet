@@ -66,9 +66,18 @@ pub proof fn inverted_cancels<S: Key + Copy + Owned>(moves: [Move<S>]) {
 
   if moves.last() is some(last) {
     start = moves[..moves.size - 1]
+    turned = moves + [last.opposite()]
     inverted_cancels(start)
-    pair_cancels(reduced(start), last)
-    reduced_left(moves + [last.inverse()], inverted(start))
+
+    // The pair in the middle cancels. For many types of symbol, the prover needs each step here.
+    prove reduced(turned) == reduced(start) by { pair_cancels(reduced(start), last) }
+
+    // That leaves the start and its inverse.
+    prove reduced(moves + inverted(moves)) == reduced(start + inverted(start)) by {
+      prove moves + inverted(moves) == turned + inverted(start)
+      reduced_left(turned, inverted(start))
+      reduced_left(start, inverted(start))
+    }
   }
 }
 
