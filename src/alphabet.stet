@@ -39,26 +39,23 @@ fn Alphabet.add(edit self, moves: [Move<S>]) {
 
 // Each of the moves' symbols has a number.
 pub spec fn Alphabet.knows(self, moves: [Move<S>]) -> Bool {
-  every move in moves { @numbers.has(move.named()) }
+  every move in moves { @numbers.has(move.symbol()) }
 }
 
-pub fn Alphabet.can_spell(self, word: Word<S>) -> Bool {
-  claim result == @knows(word.moves)
-
-  word.moves.all(move => @numbers.has(move.symbol()))
-}
-
-// Replaces each symbol with its number.
-internal fn Alphabet.spell(self, word: Word<S>) -> Word<Int> {
-  proved require @knows(word.moves)
+// Replaces each symbol with its number, or returns none if one has no number.
+pub fn Alphabet.spell(self, word: Word<S>) -> Word<Int>? {
   claim never panics
-  claim @spells(word.moves, result.moves)
+  claim if result is some(spelled) {
+    @spells(word.moves, spelled.moves)
+  } else {
+    not @knows(word.moves)
+  }
 
   var moves = List<Move<Int>>()
   for at, move in word.moves {
     invariant @spells(word.moves[..at], moves)
 
-    number = @numbers[move.symbol()]
+    number = try @numbers.get(move.symbol())
     moves.push(if move is :forward(_) { :forward(number) } else { :backward(number) })
   }
 
@@ -67,12 +64,22 @@ internal fn Alphabet.spell(self, word: Word<S>) -> Word<Int> {
   Word.of(moves)
 }
 
-internal fn Alphabet.spell_each(self, words: [Word<S>]) -> List<Word<Int>> {
-  proved require every word in words { @knows(word.moves) }
+pub fn Alphabet.spell_each(self, words: [Word<S>]) -> List<Word<Int>>? {
   claim never panics
-  claim @spells_each(words, result)
+  claim if result is some(spelled) {
+    @spells_each(words, spelled)
+  } else {
+    any word in words { not @knows(word.moves) }
+  }
 
-  words.map(word => @spell(word))
+  var spelled = List<Word<Int>>()
+  for at, word in words {
+    invariant @spells_each(words[..at], spelled)
+
+    spelled.push(try @spell(word))
+  }
+
+  spelled
 }
 
 spec fn Alphabet.stands_for(self, move: Move<S>, numbered: Move<Int>) -> Bool {

@@ -23,7 +23,7 @@ pub fn Recipes.of(given: [Word<S>]) -> Recipes<S> {
   claim result.given == given
 
   letters = Alphabet.of(given)
-  cookbook = Cookbook.of(letters.spell_each(given))
+  cookbook = Cookbook.of(letters.spell_each(given) else panic("each symbol has a number"))
   Recipes { letters, cookbook, given: proof_only(given) }
 }
 
@@ -41,12 +41,11 @@ pub fn Recipes.recipe_for(self, target: Word<S>, max_size: Size = default_max_si
   claim (succeeds and result is none) == not can_build(@given, target.moves)
 
   proof substitution.recipes_are_products(@given, target.moves)
-  if not @letters.can_spell(target) {
+  spelled = @letters.spell(target) else {
     proof alphabet.new_symbols_have_no_recipe(@letters, @given, @cookbook.given, target.moves)
     return none
   }
 
-  spelled = @letters.spell(target)
   proof alphabet.same_targets(@letters, @given, @cookbook.given, target.moves, spelled.moves)
   recipe = try @cookbook.recipe_for(spelled, max_size)
   proof alphabet.same_recipe(
