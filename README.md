@@ -95,7 +95,7 @@ Short words can need an astronomically long recipe, so `recipe_for` and `relatio
 - They don't promise you a recipe or a relation. A call that failed with `RecipeTooLong` whenever one existed would still meet them.
 - They assume that the claims of Stet's std and graph packages hold.
 - They set no bound on time or memory. With a very high limit, even a recipe of two moves can take minutes or gigabytes to find. A fold of 2^31 moves or more can fill its tables, and then stops as if memory had run out. Recipes has larger tables, which can fill sooner.
-- Generic code is proved for one type at a time. Here that's Int, Char, Text, `Word<Text>`, and the sample variant and record in test/symbols.stet. To have a call's claims proved for your own symbols, put a claim that relies on them on your own function, as test/symbols.stet does. **For some types, such as Duration or a Text of 1 to 20 bytes, that proof fails today,** so such a claim or a `must` line can stop your release (see REVIEWS.md). Your proofs can't cite the laws in proved.stet, such as the one on regrouping.
+- Generic code is proved for one type at a time. Here that's Int, Char, Text, `Word<Text>`, and the sample variant and record in test/symbols.stet. To have a call's claims proved for your own symbols, put a claim that relies on them on your own function, as test/symbols.stet does. Your proofs can't cite the laws in proved.stet, such as the one on regrouping.
 - Comparing recursive symbols can run out of stack, if they're very deep. So with those, `must not panic` is refused, and your `never panics` needs `except ["deep values"]`.
 - `substitute` is proved for one closure at a time, so the proofs here don't cover yours. Its result is proved for this project's sample closures that edit nothing, use no ports and can't panic. That it ends without a panic is proved for just one, in proved.stet's `replace_symbol`.
 
@@ -107,7 +107,7 @@ Short words can need an astronomically long recipe, so `recipe_for` and `relatio
 - Which recipe you get: the empty and one-move ones, that no empty or repeated word is named, and that a higher limit gives the same one.
 - That the rank is the fewest words that will do. It's compared with a slow model's.
 - Words and failures print as described.
-- A program that adds the package can be released and run. test/importer.sh tries the example above, and a program that makes every call with each of those six types of symbol under `must not panic` and `must terminate`. test/odd_importers.sh makes them with recursive symbols.
+- A program that adds the package can be released and run. test/importer.sh tries the example above, and a program that makes every call with each of those six types of symbol under `must not panic` and `must terminate`. test/odd_importers.sh makes them with recursive symbols, and slow/symbol_kinds.sh with 19 more types, such as bounded texts, durations, tuples and `()`. test/bounded_symbols.sh tries small programs with the first two.
 - Words of a million moves don't take too long. test/large.stet and test/large_recipes.stet print their timings, and allow 30 s for each group of calls, which takes up to about two seconds. That catches a quadratic method, and not a small slowdown. Memory is only measured by hand.
 
 The tests also compare the calls with a slow model that works on text.

@@ -55,16 +55,20 @@ pub fn Word.conjugator_to(self, other: Word<S>) -> Word<S>? {
 
   (stem, core) = @lasso()
   (other_stem, other_core) = other.lasso()
-  prove every path: Word<S> { is_rotation(core, core_of(conjugated(@moves, path.moves))) } by {
-    conjugating_rotates_core(@moves, path.moves)
-  }
 
-  shift = try rotation.find_shift(core, other_core)
+  // A shift of 0 takes a core to itself, so a word always has a path to itself.
+  prove rotated(core, 0) == core
+  shift = rotation.find_shift(core, other_core) else {
+    proof no_path_between(@moves, other.moves)
+    return none
+  }
 
   // Each word has a way from its start to the place where the other's core begins.
   way = Word { moves: @moves[..stem.size + shift] }
   other_way = Word { moves: other_stem }
-  proof lassos_are_conjugate(stem, core[..shift], core[shift..], other_stem)
-  proof reduction.reduced_stays(other.moves)
+  proof rotated_cores_are_conjugate(@moves, stem, core, shift, other.moves, other_stem)
+
+  // From a word to itself, both ways are its stem.
+  prove if other == self { shift == 0 and way.moves == other_stem }
   other_way.times(way.inverse())
 }

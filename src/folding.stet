@@ -44,7 +44,11 @@ pub fn fold<L: Key + Copy + Owned>(vertex_count: Size, edges: [Edge<L>]) -> List
     folding.settle_next(edges)
   }
 
-  folding.groups.labels(vertex_count)
+  groups = folding.groups.labels(vertex_count)
+
+  // Nothing waits, so every edge is parallel to its group's one exit for its label.
+  proof settled_is_folded(folding, edges, groups)
+  groups
 }
 
 // This stops as a full List or Map does. `never panics` doesn't count that, so it has a function to

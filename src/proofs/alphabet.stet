@@ -45,8 +45,29 @@ proof fn spelling_survives_substituting<S: Key + Copy + Owned>(
   claim letters.spells(substituted(given, recipe), substituted(numbered, recipe))
 
   last = recipe.last() else return
-  spelling_survives_substituting(letters, given, numbered, recipe[..recipe.size - 1])
+  start = recipe[..recipe.size - 1]
+  spelling_survives_substituting(letters, given, numbered, start)
   prove letters.spells(image(given, last), image(numbered, last))
+
+  // The last move's image follows the others'.
+  spellings_join(
+    letters,
+    substituted(given, start),
+    substituted(numbered, start),
+    image(given, last),
+    image(numbered, last),
+  )
+}
+
+proof fn spellings_join<S: Key + Copy + Owned>(
+  letters: Alphabet<S>,
+  a: [Move<S>],
+  numbered_a: [Move<Int>],
+  b: [Move<S>],
+  numbered_b: [Move<Int>],
+) {
+  require letters.spells(a, numbered_a), letters.spells(b, numbered_b)
+  claim letters.spells(a + b, numbered_a + numbered_b)
 }
 
 proof fn spelling_is_unique<S: Key + Copy + Owned>(

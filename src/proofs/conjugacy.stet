@@ -54,6 +54,28 @@ proof fn lassos_are_conjugate<S: Key + Copy + Owned>(
   reduction.reduced_middle(other_stem, tail + head, inverted(other_stem))
 }
 
+proof fn rotated_cores_are_conjugate<S: Key + Copy + Owned>(
+  moves: [Move<S>],
+  stem: [Move<S>],
+  core: [Move<S>],
+  shift: Size,
+  other: [Move<S>],
+  other_stem: [Move<S>],
+) {
+  require moves == stem + core + inverted(stem), shift <= core.size, is_reduced(other)
+  require other == other_stem + rotated(core, shift) + inverted(other_stem)
+
+  spec way = moves[..stem.size + shift]
+  claim conjugated(moves, reduced(other_stem + inverted(way))) == other
+
+  (head, tail) = (core[..shift], core[shift..])
+
+  // The way leads along the stem and the head of the core.
+  prove moves == stem + head + tail + inverted(stem) and way == stem + head
+  lassos_are_conjugate(stem, head, tail, other_stem)
+  reduction.reduced_stays(other)
+}
+
 // One move makes the stem longer or shorter, unless it cancels at just one end. Then there's no
 // stem, and the core turns by one place.
 proof fn one_move_rotates_core<S: Key + Copy + Owned>(moves: [Move<S>], move: Move<S>) {
@@ -65,33 +87,55 @@ proof fn one_move_rotates_core<S: Key + Copy + Owned>(moves: [Move<S>], move: Mo
   turned = conjugated(moves, [move])
   prove inverted([move]) == [back]
   prove rotated(core_of(moves), 0) == core_of(moves)
-  if size == 0 { return }
+  if size == 0 {
+    // The move meets its own inverse.
+    reduction.inverted_cancels([move])
+    return
+  }
 
   if moves[0] == back and moves[size - 1] == move {
     inside = moves[1..size - 1]
-    prove moves == [back] + inside + [move]
-    reduction.detour_cancels([], [move], inside + [move] + [back])
-    reduction.detour_cancels(inside, [move], [])
-    reduction.reduced_stays(inside)
-    prove turned == inside
+
+    // Both ends cancel.
+    prove turned == inside by {
+      prove [move] + moves + [back] == [move] + [back] + (inside + [move] + [back])
+      reduction.detour_cancels([], [move], inside + [move] + [back])
+      reduction.detour_cancels(inside, [move], [])
+      reduction.reduced_stays(inside)
+    }
+
     return
   }
 
   if moves[0] == back {
-    reduction.detour_cancels([], [move], moves[1..] + [back])
-    reduction.reduced_stays(moves[1..] + [back])
-    prove turned == rotated(moves, 1)
+    // The first move goes to the end.
+    prove core_of(moves) == moves and core_of(turned) == rotated(moves, 1) by {
+      prove [move] + moves + [back] == [move] + [back] + (moves[1..] + [back])
+      reduction.detour_cancels([], [move], moves[1..] + [back])
+      reduction.reduced_stays(moves[1..] + [back])
+      prove turned == rotated(moves, 1)
+    }
+
     return
   }
 
   if moves[size - 1] == move {
-    reduction.detour_cancels([move] + moves[..size - 1], [move], [])
-    reduction.reduced_stays([move] + moves[..size - 1])
-    prove turned == rotated(moves, size - 1)
+    // The last move goes to the front.
+    prove core_of(moves) == moves and core_of(turned) == rotated(moves, size - 1) by {
+      prove [move] + moves + [back] == [move] + moves[..size - 1] + [move] + [back]
+      reduction.detour_cancels([move] + moves[..size - 1], [move], [])
+      reduction.reduced_stays([move] + moves[..size - 1])
+      prove turned == rotated(moves, size - 1)
+    }
+
     return
   }
 
-  reduction.reduced_stays([move] + moves + [back])
+  // Nothing cancels, so the stem is one move longer.
+  prove core_of(turned) == core_of(moves) by {
+    reduction.reduced_stays([move] + moves + [back])
+    prove turned[1..size + 1] == moves
+  }
 }
 
 proof fn conjugating_rotates_core<S: Key + Copy + Owned>(moves: [Move<S>], path: [Move<S>]) {
@@ -108,5 +152,14 @@ proof fn conjugating_rotates_core<S: Key + Copy + Owned>(moves: [Move<S>], path:
   } else {
     reduction.reduced_stays(moves)
     prove rotated(core_of(moves), 0) == core_of(moves)
+  }
+}
+
+proof fn no_path_between<S: Key + Copy + Owned>(moves: [Move<S>], other: [Move<S>]) {
+  require is_reduced(moves), not is_rotation(core_of(moves), core_of(other))
+  claim every path: Word<S> { conjugated(moves, path.moves) != other }
+
+  prove every path: Word<S> { conjugated(moves, path.moves) != other } by {
+    conjugating_rotates_core(moves, path.moves)
   }
 }

@@ -1,4 +1,4 @@
-// Lemmas about the number of groups, whose fall shows that a fold ends.
+// Why a fold ends, as its number of groups falls, and why the graph is then folded.
 
 part of folding
 
@@ -23,4 +23,26 @@ proof fn one_group_fewer<L: Key + Copy + Owned>(before: Folding<L>, after: Foldi
     vertex => before.group(vertex) == vertex,
     vertex => after.group(vertex) == vertex,
   )
+}
+
+proof fn settled_is_folded<L: Key + Copy + Owned>(
+  folding: Folding<L>,
+  edges: [Edge<L>],
+  groups: [Size],
+) {
+  require folding.waiting.size == 0, folding.loses_no_edge(edges), is_graph(groups.size, edges)
+  require every vertex, group in groups { group == folding.group(vertex) }
+  claim is_folded(edges, groups)
+
+  // Two edges that leave one group with one label have the same stand-in.
+  prove every i, a in edges {
+    every j, b in edges {
+      if groups[a.from] == groups[b.from] and a.label == b.label { groups[a.to] == groups[b.to] }
+    }
+  } by {
+    (first, second) = (folding.stand_ins[i], folding.stand_ins[j])
+    prove folding.holds(edges[first], first) and folding.are_parallel(edges[first], a)
+    prove folding.holds(edges[second], second) and folding.are_parallel(edges[second], b)
+    prove first == second
+  }
 }

@@ -44,7 +44,24 @@ proof fn inverse_is_product<S: Key + Copy + Owned>(generators: [Word<S>], produc
   if product.factors.last() is some(last) {
     start = Product { factors: product.factors[..product.factors.size - 1] }
     inverse_is_product(generators, start)
-    prove every generator in generators { inverted(inverted(generator.moves)) == generator.moves }
+
+    // The last factor's inverse is a generator or the inverse of one too.
+    prove any generator in generators {
+      inverted(last) == generator.moves or inverted(last) == inverted(generator.moves)
+    } by {
+      prove every generator in generators {
+        inverted(inverted(generator.moves)) == generator.moves
+      } by {
+        reduction.inverted_twice(generator.moves)
+      }
+    }
+
+    // It's written out first.
+    prove product.inverse().written_out() == inverted(product.written_out()) by {
+      prove product.written_out() == start.written_out() + last
+      prove product.inverse().written_out() == inverted(last) + start.inverse().written_out()
+      reduction.inverted_join(start.written_out(), last)
+    }
   }
 }
 

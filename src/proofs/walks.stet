@@ -73,6 +73,11 @@ proof fn walk_one_more<S: Key + Copy + Owned>(
     == if walk(steps, from, moves) is some(end) { steps.get((end, next)) } else { none }
 }
 
+proof fn step_back<S: Key + Copy + Owned>(steps: Steps<S>, from: Size, move: Move<S>, to: Size) {
+  require is_reversible(steps), steps.get((from, move)) == to
+  claim steps.get((to, move.opposite())) == from
+}
+
 proof fn walk_back<S: Key + Copy + Owned>(steps: Steps<S>, from: Size, moves: [Move<S>], to: Size) {
   require is_reversible(steps), walk(steps, from, moves) == to
   decreases moves.size
@@ -81,7 +86,13 @@ proof fn walk_back<S: Key + Copy + Owned>(steps: Steps<S>, from: Size, moves: [M
   if moves.last() is some(last) {
     start = moves[..moves.size - 1]
     walk_one_more(steps, from, start, last)
-    if walk(steps, from, start) is some(previous) { walk_back(steps, from, start, previous) }
+
+    // The way back undoes the last step, and then the others.
+    if walk(steps, from, start) is some(previous) {
+      step_back(steps, previous, last, to)
+      prove inverted(moves)[0] == last.opposite() and inverted(moves)[1..] == inverted(start)
+      walk_back(steps, from, start, previous)
+    }
   }
 }
 
@@ -106,6 +117,15 @@ proof fn walk_reduced<S: Key + Copy + Owned>(steps: Steps<S>, moves: [Move<S>]) 
     walk_one_more(steps, center, start, last)
     walk_reduced(steps, start)
     walk_one_more(steps, center, kept, last)
-    if kept.last() is some(top) { walk_one_more(steps, center, kept[..kept.size - 1], top) }
+
+    // A move that cancels leads back to where the walk was one step earlier.
+    if kept.last() is some(top) and last == top.opposite() {
+      rest = kept[..kept.size - 1]
+      prove kept == rest + [top] and reduced(moves) == rest
+      walk_one_more(steps, center, rest, top)
+      if walk(steps, center, rest) is some(from) and steps.get((from, top)) is some(to) {
+        step_back(steps, from, top, to)
+      }
+    }
   }
 }
