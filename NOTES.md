@@ -1,7 +1,7 @@
 # Notes
 
 ## Open questions
-- Is a shorter word what you want from `started_at` when a word's last move undoes its first? Carrying one move of `a b a⁻¹` to the end makes `b a⁻¹ a`, which rule 1 forbids, and the call may not fail. So for now the pair cancels and gives `b`, which is still the same loop. Keeping every move would take a call that returns a list, and not a word.
+None.
 
 ## Rules that must always hold
 1. No word that I hold has a move next to its own inverse.
@@ -11,7 +11,7 @@
 5. A word's root, repeated as often as I'm told, gives the word back, and no word does that in more repeats.
 6. Two words are called the same loop exactly when they're conjugate. So the new start may be off the loop: `c a b c⁻¹` is the same loop as `b a`.
 7. No call panics or runs forever, apart from the exceptions in README.md.
-8. A program that adds the package can be released, with any kind of symbol that README.md names, and whether or not it has claims of its own, or says `must terminate` or `must not panic`. The one exception is `must not panic` with recursive symbols.
+8. A program that adds the package can be released, with any symbols that README.md allows, and whether or not it has claims of its own, or says `must terminate` or `must not panic`. The one exception is `must not panic` with recursive symbols.
 9. Substituting my words into a recipe gives exactly my target, and no recipe is over my limit.
 10. I'm told "cannot be built" exactly when the yes-or-no test refuses the target, whatever the limit.
 11. A relation is never empty and always gives the empty word. I'm told "none" exactly when there's none, which is when the rank equals the length of my list.
