@@ -2,11 +2,7 @@ import freegroup { RecipeTooLong, Recipes, Subgroup, Word }
 import random
 import ./model { Letter }
 import ./notation { word }
-import ./samples { doubling_words, follow, prepare, random_product, random_words }
-
-fn recipe(given: [Text], target: Str, max_size: Size = 1_000_000) -> Text? {
-  "{try prepare(given).recipe_for(word(target), max_size)}"
-}
+import ./samples { doubling_words, follow, prepare, random_product, random_words, recipe }
 
 test "a recipe names the given words by position" {
   expect recipe(["aa", "ab"], "Ab") == "0⁻¹ 1"

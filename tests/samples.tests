@@ -7,6 +7,10 @@ import ./notation { word }
 
 pub fn prepare(given: [Text]) -> Recipes<Char> { Recipes.of(given.map(letters => word(letters))) }
 
+pub fn recipe(given: [Text], target: Str, max_size: Size = 1_000_000) -> Text? {
+  "{try prepare(given).recipe_for(word(target), max_size)}"
+}
+
 // Substitutes the given words into a recipe, by the model.
 pub fn follow(given: [Text], recipe: Word<Int>) -> Text {
   var letters = ""

@@ -1,0 +1,47 @@
+// A product of two given words has a recipe of at most two moves.
+
+import freegroup { RecipeTooLong, Recipes, Word }
+import ./notation { word }
+import ./samples { doubling_words, recipe }
+
+const highest = 1 << 56
+
+test "two words that are scrambled together still have their products" {
+  var u = word("a"), v = word("b")
+  for _ in 0..17 { (u, v) = (u.times(v), u) }
+
+  expect (u.size(), v.size()) == (4181, 2584)
+  recipes = Recipes.of([u, v])
+  (first, second) = (Word<Int>.single(0), Word<Int>.single(1))
+  expect recipes.recipe_for(u.times(v)) == first.times(second)
+  expect recipes.recipe_for(u.times(v), 2) == first.times(second)
+  expect recipes.recipe_for(u.times(v), 1) fails RecipeTooLong { max_size: 1 }
+  expect recipes.recipe_for(v.times(u)) == second.times(first)
+  expect recipes.recipe_for(u.times(v).inverse()) == first.times(second).inverse()
+}
+
+test "adding a word doesn't lose a recipe of two moves" {
+  given = ["a".repeat(610), "a".repeat(987)]
+  expect recipe(given, "a".repeat(1220), each(1_000_000, highest)) == "0 0"
+  expect recipe(given, "A".repeat(1974)) == "1⁻¹ 1⁻¹"
+  expect recipe(given, "a".repeat(377)) is some("0⁻¹ 1" | "1 0⁻¹")
+  expect recipe(["aa", "aaa"], "aaaa") == "0 0"
+}
+
+test "a recipe of two moves names no empty or repeated word" {
+  given: List<Text> = ["", "aa", "AA", "aaa"]
+  expect recipe(given, "AAAA", 2) == "1⁻¹ 1⁻¹"
+  expect recipe(given, "aaaaaa", 2) == "3 3"
+  expect recipe(given, "aaa", 2) == "3"
+  expect recipe(given, "b", 2) is none
+}
+
+test "a recipe of two moves needs no working, however long that would be" {
+  last = each(27, 100)
+  given = doubling_words()
+  recipes = Recipes.of(given[..=last])
+  target = given[last].times(given[last - 1])
+  expected = Word<Int>.of([:forward(last), :forward(last - 1)])
+  expect recipes.recipe_for(target) == expected
+  expect recipes.recipe_for(target, highest) == expected
+}
