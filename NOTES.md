@@ -17,6 +17,7 @@ None.
 11. A relation is never empty and always gives the empty word. I'm told "none" exactly when there's none, which is when the rank equals the length of my list.
 12. Starting a word at another move gives what I'd get by carrying the moves before that one to the end, and then crossing out as in rule 3. The package calls the result the same loop as my word.
 13. A start may be any integer, and none makes the call fail. It wraps round by my word's length, so 0 or any multiple of that gives my word back.
+14. With a limit of 2 or more, a product of two of my words or their inverses gets a right recipe of at most two moves.
 
 ## Other rules
 - The empty word can be built from any words, even from none. Empty and repeated words may be given, and change nothing.

@@ -3,7 +3,7 @@
 import ./alphabet { Alphabet }
 import ./cookbook { Cookbook, RecipeTooLong }
 import ./products { can_build }
-import ./substitution { has_relation, is_recipe, is_relation }
+import ./substitution { has_relation, is_product_of_two, is_recipe, is_relation }
 import ./word { Word }
 
 const default_max_size = 1_000_000
@@ -39,6 +39,9 @@ pub fn Recipes.recipe_for(self, target: Word<S>, max_size: Size = default_max_si
   }
 
   claim (succeeds and result is none) == not can_build(@given, target.moves)
+  claim if max_size >= 2 and is_product_of_two(@given, target.moves) {
+    succeeds and result is some(found) and found.moves.size <= 2
+  }
 
   proof substitution.recipes_are_products(@given, target.moves)
   spelled = @letters.spell(target) else {

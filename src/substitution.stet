@@ -37,6 +37,15 @@ pub spec fn has_recipe<S: Key + Copy + Owned>(given: [Word<S>], target: [Move<S>
   any recipe: Spelling { is_recipe(given, recipe.moves, target) }
 }
 
+// Each of the two is a given word or the inverse of one, and they may be the same.
+pub spec fn is_product_of_two<S: Key + Copy + Owned>(given: [Word<S>], target: [Move<S>]) -> Bool {
+  opaque
+
+  any recipe: Spelling {
+    recipe.moves.size == 2 and is_recipe(given, recipe.moves, target)
+  }
+}
+
 // It's a word that isn't empty, and is a recipe for the empty word.
 pub spec fn is_relation<S: Key + Copy + Owned>(given: [Word<S>], recipe: [Move<Int>]) -> Bool {
   recipe.size > 0 and is_reduced(recipe) and is_recipe(given, recipe, [])

@@ -1,8 +1,10 @@
 // A product of two given words has a recipe of at most two moves.
 
 import freegroup { RecipeTooLong, Recipes, Word }
+import random
+import ./model { Letter }
 import ./notation { word }
-import ./samples { doubling_words, recipe }
+import ./samples { doubling_words, follow, prepare, random_product, random_words, recipe }
 
 const highest = 1 << 56
 
@@ -44,4 +46,29 @@ test "a recipe of two moves needs no working, however long that would be" {
   expected = Word<Int>.of([:forward(last), :forward(last - 1)])
   expect recipes.recipe_for(target) == expected
   expect recipes.recipe_for(target, highest) == expected
+}
+
+fn expect_short_recipes(given: [Text]) {
+  recipes = prepare(given)
+  factors = given + given.map(letters => model.undo(letters))
+  for first in factors {
+    for second in factors {
+      target = model.cancel(first + second)
+      found = recipes.recipe_for(word(target), 2) else panic("no recipe")
+      expect found.size() <= 2 and follow(given, found) == target
+      expect recipes.recipe_for(word(target), highest) == found
+    }
+  }
+}
+
+test "every product of two words has a short recipe" (drawn: [List<Letter>; 4]) {
+  expect_short_recipes(drawn.map(letters => model.cancel(model.spell(letters))))
+}
+
+test "so does every product of two words that are built from each other" (seed: u64) {
+  var rng = random.new(seed)
+  var given = copy random_words(edit rng).first_items(2)
+  for _ in 0..3 { given.push(random_product(edit rng, given.first_items(2))) }
+
+  expect_short_recipes(given)
 }
