@@ -5,6 +5,7 @@ part proofs/cookbook
 import ./atlas { Atlas, Reading, Trip }
 import ./diagram { Diagram, between }
 import ./flower { center }
+import ./pairs { Pairs }
 import ./pieces { Piece, PieceTable }
 import ./reduction { Move, inverted, reduced }
 import ./shortcuts { Shortcuts }
@@ -33,6 +34,7 @@ RecipeTooLong is Shown {
 
 pub type Cookbook {
   shortcuts: Shortcuts,
+  pairs: Pairs,
   atlas: Atlas,
   table: PieceTable,
   // A relation for each word that's empty or a repeat.
@@ -79,6 +81,7 @@ pub fn Cookbook.of(given: [Word<Int>]) -> Cookbook {
   rank = given.size - repeats.size - loops.size
   Cookbook {
     shortcuts,
+    pairs: Pairs.of(petals.filter(petal => not petal.is_empty())),
     atlas: map,
     table: folded.table,
     repeats,
@@ -143,7 +146,10 @@ pub fn Cookbook.recipe_for(self, target: Word<Int>, max_size: Size) -> Word<Int>
   proof round_trips_are_recipes(self, target)
   if @shortcuts.recipe_for(target) is some(recipe) { return within_limit(recipe, max_size) }
 
+  // This comes first, so that no pair is searched for if the target can't be built.
   parts = try @atlas.round_trip(target.moves)
+  if @pairs.recipe_for(target, @shortcuts) is some(recipe) { return within_limit(recipe, max_size) }
+
   within_limit(@work_out(parts, max_size), max_size)
 }
 

@@ -57,7 +57,8 @@ fn chains_many_symbols() -> Bool {
 fn mixes_random_words(count: Size) -> Bool {
   var rng = random.new(4)
   given = List.filled_by(count, _ => random_word(edit rng, size / count))
-  finds_recipe(Recipes.of(given), given, given[1].times(given[0].inverse()))
+  (recipes, pair) = (Recipes.of(given), given[1].times(given[0].inverse()))
+  finds_recipe(recipes, given, pair) and finds_recipe(recipes, given, pair.times(given[1]))
 }
 
 fn keeps_default_limit() -> Bool {

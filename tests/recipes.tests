@@ -51,6 +51,8 @@ test "long pieces may cancel to a recipe that's within a low limit" {
   given = doubling_words()
   expect Recipes.of(given).recipe_for(given[15].times(given[14]), 2)
     == Word<Int>.of([:forward(15), :forward(14)])
+  expect Recipes.of(given).recipe_for(given[15].times(given[14]).times(given[13]), 3)
+    == Word<Int>.of([:forward(15), :forward(14), :forward(13)])
 }
 
 test "a target that can't be built is refused, however long its start would be" {
