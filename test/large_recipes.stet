@@ -3,15 +3,11 @@
 
 import freegroup { Recipes, Word }
 import random
-import ./support/timing { random_word, size, symbol, time_case }
-
-data NotGiven { position: Int }
+import ./support/timing { gives, random_word, size, symbol, time_case }
 
 fn finds_recipe(recipes: Recipes<Int>, given: [Word<Int>], target: Word<Int>) -> Bool {
   recipe = recipes.recipe_for(target) else return false
-
-  // The claim on `substitute` is proved for this closure too, which needs it not to panic.
-  recipe.substitute(position => given.get(position) else fail NotGiven { position }) == target
+  gives(given, recipe, target)
 }
 
 fn is_too_long(recipes: Recipes<Int>, target: Word<Int>, max_size: Size) -> Bool {

@@ -19,6 +19,13 @@ pub fn random_word(edit rng: random.Rng, count: Size) -> Word<Int> {
   word
 }
 
+pub data NotGiven { position: Int }
+
+pub fn gives(given: [Word<Int>], recipe: Word<Int>, target: Word<Int>) -> Bool {
+  // The claim on `substitute` is proved for this closure too, which needs it not to panic.
+  recipe.substitute(position => given.get(position) else fail NotGiven { position }) == target
+}
+
 pub fn time_case<E>(name: Str, is_right: fn() -> Bool fails E) {
   start = Clock.monotonic()
   if not is_right() { panic("a wrong answer in: {name}") }
