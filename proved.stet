@@ -136,6 +136,31 @@ pub proof fn refuses_the_same_targets<S: Key + Copy + Owned>(
   }
 }
 
+// With a limit of 2 or more, a product of two given words or their inverses is never refused, and
+// its recipe has at most two moves.
+pub proof fn two_words_take_two_moves<S: Key + Copy + Owned>(
+  given: [Word<S>],
+  u: Word<S>,
+  v: Word<S>,
+  max_size: Size,
+) {
+  require given.has(u) or given.has(u.inverse()), given.has(v) or given.has(v.inverse())
+  require max_size >= 2
+  claim if Recipes.of(given) returns recipes and u.times(v) returns target {
+    not (recipes.recipe_for(target, max_size) fails _)
+  }
+
+  claim if Recipes.of(given) returns recipes and u.times(v) returns target {
+    if recipes.recipe_for(target, max_size) returns answer {
+      answer is some(recipe) and recipe.moves.size <= 2
+    }
+  }
+
+  reduction.inverted_twice(u.moves)
+  reduction.inverted_twice(v.moves)
+  substitution.two_factors_make_product(given, u.moves, v.moves)
+}
+
 // The claims on recipes have their own definition of substituting. This says that a user's call of
 // `substitute` agrees with it. The `else` is never reached, but the claim on `substitute` needs a
 // closure that can't panic on any symbol.
@@ -169,6 +194,7 @@ proof fn all_laws<S: Key + Copy + Owned>(word: Word<S>, symbol: S) {
   accepts_just_the_products([word], word)
   accepts_what_it_was_given([word], word)
   refuses_the_same_targets([word], word, 0)
+  two_words_take_two_moves([word], word, word, 2)
 }
 
 // These are the samples that test/symbols.stet has too.

@@ -4,7 +4,9 @@
 part proofs/alphabet
 
 import ./reduction { Move, inverted, reduced }
-import ./substitution { Spelling, has_recipe, has_relation, image, is_recipe, substituted }
+import ./substitution {
+  Spelling, has_recipe, has_relation, image, is_product_of_two, is_recipe, substituted,
+}
 import ./word { Word }
 
 pub type Alphabet<S: Key + Copy + Owned> { numbers: Map<S, Int> }

@@ -11,7 +11,8 @@ import ./reduction { Move, inverted, reduced }
 import ./shortcuts { Shortcuts }
 import ./sliding
 import ./substitution {
-  Spelling, builds, has_recipe, has_relation, is_recipe, is_relation, substituted,
+  Spelling, builds, has_recipe, has_relation, image, is_product_of_two, is_recipe, is_relation,
+  substituted,
 }
 import ./word { Word }
 
@@ -47,6 +48,7 @@ pub type Cookbook {
   routes: ProofOnly<List<List<Move<Int>>>>,
 }
   claim @shortcuts.given == @given and are_among(@petals, @given)
+  claim are_indexed(@given, @shortcuts, @pairs)
   claim every _, step in @atlas.steps { @table.holds(step.piece) }
   claim is_on_route(@atlas, @petals, @routes)
   claim reads_all(Reading { atlas: @atlas, is_exact: false }, @given)
@@ -78,10 +80,13 @@ pub fn Cookbook.of(given: [Word<Int>]) -> Cookbook {
     }
   }
 
+  pairs = Pairs.of(petals.filter(petal => not petal.is_empty()))
+  proof petals_index_all(given, petals, shortcuts, pairs)
+
   rank = given.size - repeats.size - loops.size
   Cookbook {
     shortcuts,
-    pairs: Pairs.of(petals.filter(petal => not petal.is_empty())),
+    pairs,
     atlas: map,
     table: folded.table,
     repeats,
@@ -142,7 +147,11 @@ pub fn Cookbook.recipe_for(self, target: Word<Int>, max_size: Size) -> Word<Int>
   }
 
   claim (succeeds and result is none) == not has_recipe(@given, target.moves)
+  claim if max_size >= 2 and is_product_of_two(@given, target.moves) {
+    succeeds and result is some(found) and found.moves.size <= 2
+  }
 
+  proof products_of_two_are_found(@given, @shortcuts, @pairs, target)
   proof round_trips_are_recipes(self, target)
   if @shortcuts.recipe_for(target) is some(recipe) { return within_limit(recipe, max_size) }
 

@@ -16,11 +16,20 @@ pub type Shortcuts {
 
 pub fn Shortcuts.of(given: [Word<Int>]) -> Shortcuts {
   claim never panics
-  claim result.given == given
+  claim result.given == given and every word in given { result.covers(word) }
 
   var shortcuts = Shortcuts { positions: Map(), given: proof_only(given) }
   for position, word in given {
+    invariant shortcuts.given == given
+    invariant every done in given[..position] { shortcuts.covers(done) }
+
+    spec before = shortcuts
     if shortcuts.recipe_for(word) is none { shortcuts.positions[word] = position }
+    prove every at in 0..given.size {
+      if before.is_first(at) { shortcuts.is_first(at) }
+    }
+
+    prove before.covers(word) or shortcuts.is_first(position)
   }
 
   shortcuts
@@ -30,12 +39,15 @@ pub fn Shortcuts.of(given: [Word<Int>]) -> Shortcuts {
 pub fn Shortcuts.recipe_for(self, target: Word<Int>) -> Word<Int>? {
   claim never panics
   claim if target.moves.size == 0 { result is some(recipe) and recipe.moves.size == 0 }
-  claim if result is some(recipe) { is_recipe(@given, recipe.moves, target.moves) }
+  claim if result is some(recipe) {
+    is_recipe(@given, recipe.moves, target.moves) and recipe.moves.size <= 1
+  }
+
   claim if @positions.get(target) is some(at) {
     result is some(recipe) and recipe.moves == [Move<Int>.forward(at)]
   }
 
-  claim if result is not none { @covers(target) }
+  claim (result is not none) == @covers(target)
 
   proof reduction.reduced_stays(target.moves)
   proof reduction.inverted_twice(target.moves)

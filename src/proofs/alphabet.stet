@@ -107,6 +107,7 @@ pub proof fn same_targets<S: Key + Copy + Owned>(
 ) {
   require letters.spells_each(given, numbered), letters.spells(target, spelled)
   claim has_recipe(given, target) == has_recipe(numbered, spelled)
+  claim is_product_of_two(given, target) == is_product_of_two(numbered, spelled)
 
   prove every recipe: Spelling {
     is_recipe(given, recipe.moves, target) == is_recipe(numbered, recipe.moves, spelled)
@@ -138,7 +139,7 @@ pub proof fn new_symbols_have_no_recipe<S: Key + Copy + Owned>(
   target: [Move<S>],
 ) {
   require letters.spells_each(given, numbered), not letters.knows(target)
-  claim not has_recipe(given, target)
+  claim not has_recipe(given, target) and not is_product_of_two(given, target)
 
   prove every recipe: Spelling { letters.knows(reduced(substituted(given, recipe.moves))) } by {
     spelling_survives_substituting(letters, given, numbered, recipe.moves)

@@ -13,6 +13,13 @@ pub proof fn substituted_single(given: [Word<Int>], move: Move<Int>) {
   claim image(given, move.inverse()) == inverted(image(given, move))
 }
 
+pub proof fn substituted_pair<S: Key + Copy + Owned>(given: [Word<S>], recipe: [Move<Int>]) {
+  require recipe.size == 2
+  claim substituted(given, recipe) == image(given, recipe[0]) + image(given, recipe[1])
+
+  prove substituted(given, recipe[..1]) == image(given, recipe[0])
+}
+
 proof fn substituted_inverse(given: [Word<Int>], recipe: [Move<Int>]) {
   claim substituted(given, inverted(recipe)) == inverted(substituted(given, recipe))
 
@@ -39,6 +46,30 @@ pub proof fn substituted_reduced(given: [Word<Int>], recipe: [Move<Int>]) {
       reduction.detour_cancels(substituted(given, kept[..kept.size - 1]), image(given, top), [])
     }
   }
+}
+
+pub proof fn recipe_for_inverse(given: [Word<Int>], recipe: [Move<Int>], target: [Move<Int>]) {
+  require is_recipe(given, recipe, target)
+  claim is_recipe(given, inverted(recipe), inverted(target))
+
+  substituted_inverse(given, recipe)
+  reduction.inverse_of_reduced(substituted(given, recipe))
+}
+
+pub proof fn recipe_for_product(
+  given: [Word<Int>],
+  first: [Move<Int>],
+  first_target: [Move<Int>],
+  second: [Move<Int>],
+  second_target: [Move<Int>],
+) {
+  require is_recipe(given, first, first_target), is_recipe(given, second, second_target)
+  claim is_recipe(given, reduced(first + second), reduced(first_target + second_target))
+
+  reduction.nothing_appears(first + second)
+  substituted_reduced(given, first + second)
+  substituted_join(given, first, second)
+  reduction.reduced_join(substituted(given, first), substituted(given, second))
 }
 
 pub proof fn builds_reduced(given: [Word<Int>], recipe: [Move<Int>], moves: [Move<Int>]) {
@@ -164,6 +195,24 @@ proof fn factor_has_move<S: Key + Copy + Owned>(given: [Word<S>], factor: [Move<
 
   if factor != given[count - 1].moves and factor != inverted(given[count - 1].moves) {
     factor_has_move(given, factor, count - 1)
+  }
+}
+
+pub proof fn two_factors_make_product<S: Key + Copy + Owned>(
+  given: [Word<S>],
+  u: [Move<S>],
+  v: [Move<S>],
+) {
+  require given.size <= 1 << 48
+  require any word in given { u == word.moves or u == inverted(word.moves) }
+  require any word in given { v == word.moves or v == inverted(word.moves) }
+  claim is_product_of_two(given, reduced(u + v))
+
+  recipe = Spelling { moves: [move_for(given, u, given.size), move_for(given, v, given.size)] }
+  prove is_recipe(given, recipe.moves, reduced(u + v)) by {
+    factor_has_move(given, u, given.size)
+    factor_has_move(given, v, given.size)
+    substituted_pair(given, recipe.moves)
   }
 }
 
