@@ -71,10 +71,13 @@ Folding n moves takes O(n log n) steps, and the other calls on a Word or a Subgr
 ## Recipes
 A recipe is a `Word<Int>` whose symbols are positions in your list, counted from 0. Substituting your words into it gives the target. It needn't be the shortest, but the empty target has the empty recipe, and any other given word or its inverse has a recipe of one move. It never names an empty word, or one that equals an earlier word or its inverse, though a relation may. Preparing a million moves takes a second or two, and 250 to 700 MB.
 
+**A target that's the product of two of your words has a recipe of at most two moves,** with any limit of 2 or more. Either word may be inverted, they may be the same word, and any amount may cancel between them. If several recipes will do, you get any one of them. That takes no working, only a search of the words that start or end like the target. There are usually few, but if 100,000 do, the call takes a few milliseconds.
+
 Short words can need an astronomically long recipe, so `recipe_for` and `relation` take a limit, `max_size:`, which is 1,000,000 moves by default.
 - The call fails with `RecipeTooLong` if the recipe that it finds is over the limit. Exactly the limit is allowed.
 - **It may also fail if its working passes both your limit and 1,000,000 moves.** The working is all the moves of the pieces that the recipe is put together from, before any are cancelled. Past that point it still tries, but gives up once it has written ten times your limit in moves, which is never less than 10 million or more than 50 million.
-- **Either way, a shorter recipe may still exist.**
+- **Either way, a shorter recipe may still exist.** A product of three or more words can still get a needlessly long recipe, or be refused, and adding a word to your list can make that happen.
+- **A very high limit can cost minutes, or all your memory.**
 - The same words, target and limit always give the same answer, and raising the limit never changes or loses a recipe.
 - An answer of none doesn't depend on the limit.
 
@@ -84,6 +87,7 @@ Short words can need an astronomically long recipe, so `recipe_for` and `relatio
 - A product, an inverse, a power or a substitution is what's left of writing its moves out and cancelling. A power is refused exactly when that's over `max_size`.
 - A target is accepted exactly when some product of the given words and their inverses reduces to it. So the empty word, the given words and their inverses always are.
 - If you get a recipe, substituting the given words into it gives exactly the target. No recipe or relation that you get is over the limit.
+- With a limit of 2 or more, a product of two of the given words or their inverses always gets a recipe, and it has at most two moves.
 - `recipe_for` returns none exactly when `has` refuses the target, whatever the limit.
 - If you get a relation, it isn't empty, and it gives the empty word. Whatever the limit, `relation` returns none exactly when the words have no relation. That's also exactly when the rank is the length of the list.
 - Every word but the empty one has a root, whose power is that word, and no higher exponent gives it. `nth_root` finds a root exactly when there is one.
@@ -92,9 +96,9 @@ Short words can need an astronomically long recipe, so `recipe_for` and `relatio
 - The calls that make words, start them at another move, find roots or conjugates, fold words, test a target or find recipes and relations always end, and don't panic. The exceptions are a degree below 1 in `nth_root`, and what's said below about memory, recursive symbols and `substitute`.
 
 ### Where the proofs stop
-- They don't promise you a recipe or a relation. A call that failed with `RecipeTooLong` whenever one existed would still meet them.
+- They only promise you a recipe for a product of two words. A call that failed with `RecipeTooLong` in place of every other recipe, and of every relation, would still meet them.
 - They assume that the claims of Stet's std and graph packages hold.
-- They set no bound on time or memory. With a very high limit, even a recipe of two moves can take minutes or gigabytes to find. A fold of 2^31 moves or more can fill its tables, and then stops as if memory had run out. Recipes has larger tables, which can fill sooner.
+- They set no bound on time or memory. With a very high limit, even a recipe of three moves can take minutes or gigabytes to find. A fold of 2^31 moves or more can fill its tables, and then stops as if memory had run out. Recipes has larger tables, which can fill sooner.
 - Generic code is proved for one type at a time. Here that's Int, Char, Text, `Word<Text>`, and the sample variant and record in test/symbols.stet. To have a call's claims proved for your own symbols, put a claim that relies on them on your own function, as test/symbols.stet does. Your proofs can't cite the laws in proved.stet, such as the one on regrouping.
 - Comparing recursive symbols can run out of stack, if they're very deep. So with those, `must not panic` is refused, and your `never panics` needs `except ["deep values"]`.
 - `substitute` is proved for one closure at a time, so the proofs here don't cover yours. Its result is proved for this project's sample closures that edit nothing, use no ports and can't panic. That it ends without a panic is proved for just one, in proved.stet's `replace_symbol`.
@@ -108,6 +112,6 @@ Short words can need an astronomically long recipe, so `recipe_for` and `relatio
 - That the rank is the fewest words that will do. It's compared with a slow model's.
 - Words and failures print as described.
 - A program that adds the package can be released and run. test/importer.sh tries the example above, and a program that makes every call with each of those six types of symbol under `must not panic` and `must terminate`. test/odd_importers.sh makes them with recursive symbols, and slow/symbol_kinds.sh with 19 more types, such as bounded texts, durations, tuples and `()`. test/bounded_symbols.sh tries small programs with the first two.
-- Words of a million moves don't take too long. test/large.stet and test/large_recipes.stet print their timings, and allow 30 s for each group of calls, which takes up to about two seconds. That catches a quadratic method, and not a small slowdown. Memory is only measured by hand.
+- Words of a million moves don't take too long. Nor do 10,000 recipes from a list of 100,000 words. test/large.stet, test/large_recipes.stet and test/large_pairs.stet print their timings, and allow 30 s for each group of calls, which takes up to about three seconds. That catches a quadratic method, and not a small slowdown. Memory is only measured by hand.
 
 The tests also compare the calls with a slow model that works on text.

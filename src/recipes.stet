@@ -29,7 +29,8 @@ pub fn Recipes.of(given: [Word<S>]) -> Recipes<S> {
 
 // Returns a recipe that gives the target when the given words are substituted into it, or none if
 // the target can't be built. It fails if the recipe that it finds has more than max_size moves, and
-// may fail if its working passes both max_size and 1,000,000 moves. A shorter one may still exist.
+// may fail if its working passes both max_size and 1,000,000 moves. A shorter one may still exist,
+// but a product of two given words or their inverses always has a recipe of at most two moves.
 pub fn Recipes.recipe_for(self, target: Word<S>, max_size: Size = default_max_size) -> Word<Int>?
     fails RecipeTooLong {
   claim never panics
