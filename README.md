@@ -45,7 +45,7 @@ A symbol can be any owned value that can be copied and be a Map's key, such as a
 | `push(move)`, `append(word)` | Adds to a word in place. |
 | `times(word)`, `inverse()` | Returns this word followed by another, or the word that undoes it. |
 | `power(exponent)` | Repeats the word, or its inverse if the exponent is negative. It fails with `TooLong` if the result would be over `max_size:`, which by default is all that a List can hold. Pass one if the exponent isn't yours, since memory runs out long before that. |
-| `substitute(symbol => word)` | Replaces every symbol with a word, which may be over other symbols. |
+| `substitute(symbol => word)` | Replaces every symbol with a word, which may be over other symbols. See below for its cost. |
 | `root()` | Returns the `base` and the highest `exponent` that give this word, or none if it's empty. |
 | `nth_root(degree)` | Returns the word whose `power(degree)` is this one, or none. A degree below 1 panics. |
 | `conjugated_by(path)` | Returns path · word · path⁻¹, which is the same loop started elsewhere. |
@@ -59,6 +59,8 @@ A symbol can be any owned value that can be copied and be a Map's key, such as a
 | `relation()` | Returns a recipe for the empty word that isn't itself empty, or none if no target has two recipes. It may fail with `RecipeTooLong`. |
 
 Folding n moves takes O(n log n) steps, and the other calls on a Word or a Subgroup take time in proportion to the moves that they read and write. A million moves fold in about a second and 200 MB, or 400 MB if their symbols are short Texts.
+
+**In `substitute`, each image costs its whole length at every use, however much cancels.** Let w be 100,000 `b`s, one `a` and 100,000 `b⁻¹`s. Substituting it into a recipe of 100,000 `0`s reads 20 billion moves, and takes tens of seconds, though the result has only 300,000.
 
 ## Starting a loop at another move
 `started_at` counts positions from 0, so `a b c d` started at 1 is `b c d a`. Your own word is left as it was.

@@ -105,7 +105,8 @@ pub fn Word.inverse(self) -> Word<S> {
 }
 
 // Replaces each forward move with its symbol's image, and each backward move with the inverse of
-// that. The images may be over other symbols, and nothing is replaced within them.
+// that. The images may be over other symbols, and nothing is replaced within them. Each image
+// costs its whole length at every use, however much cancels.
 pub fn Word.substitute<S, T: Key + Copy + Owned, E>(
   self,
   image_of: fn(S) -> Word<T> fails E,
