@@ -60,7 +60,6 @@ pub fn Pairs.recipe_for(self, target: Word<Int>, shortcuts: Shortcuts) -> Word<I
   }
 
   proof substitution.recipe_for_inverse(shortcuts.given, undoing.moves, undone.moves)
-  proof reduction.inverted_twice(target.moves)
   undoing.inverse()
 }
 
@@ -87,10 +86,7 @@ fn Pairs.candidates(self, target: Word<Int>, undone: Word<Int>) -> (Span, Span) 
   var firsts = @factors.narrowed(@factors.all(), target)
   var seconds = @factors.narrowed(@factors.all(), undone)
   while firsts.depth + seconds.depth <= target.size() {
-    invariant @factors.is_span_of(firsts, target.moves)
-      and @factors.is_span_of(seconds, undone.moves)
     invariant firsts.depth >= 1 and seconds.depth >= 1
-    invariant firsts.depth + seconds.depth <= target.moves.size + 1
     decreases target.moves.size + 1 - firsts.depth - seconds.depth
 
     if firsts.size() >= seconds.size() {

@@ -20,14 +20,8 @@ pub fn Shortcuts.of(given: [Word<Int>]) -> Shortcuts {
 
   var shortcuts = Shortcuts { positions: Map(), given: proof_only(given) }
   for position, word in given {
-    invariant shortcuts.given == given
-    invariant every done in given[..position] { shortcuts.covers(done) }
-
     spec before = shortcuts
     if shortcuts.recipe_for(word) is none { shortcuts.positions[word] = position }
-    prove every at in 0..given.size {
-      if before.is_first(at) { shortcuts.is_first(at) }
-    }
 
     prove before.covers(word) or shortcuts.is_first(position)
   }

@@ -93,10 +93,9 @@ proof fn one_move_rotates_core<S: Key + Copy + Owned>(moves: [Move<S>], move: Mo
     return
   }
 
+  // Both ends cancel.
   if moves[0] == back and moves[size - 1] == move {
     inside = moves[1..size - 1]
-
-    // Both ends cancel.
     prove turned == inside by {
       prove [move] + moves + [back] == [move] + [back] + (inside + [move] + [back])
       reduction.detour_cancels([], [move], inside + [move] + [back])
@@ -107,8 +106,8 @@ proof fn one_move_rotates_core<S: Key + Copy + Owned>(moves: [Move<S>], move: Mo
     return
   }
 
+  // The first move goes to the end.
   if moves[0] == back {
-    // The first move goes to the end.
     prove core_of(moves) == moves and core_of(turned) == rotated(moves, 1) by {
       prove [move] + moves + [back] == [move] + [back] + (moves[1..] + [back])
       reduction.detour_cancels([], [move], moves[1..] + [back])
@@ -119,8 +118,8 @@ proof fn one_move_rotates_core<S: Key + Copy + Owned>(moves: [Move<S>], move: Mo
     return
   }
 
+  // The last move goes to the front.
   if moves[size - 1] == move {
-    // The last move goes to the front.
     prove core_of(moves) == moves and core_of(turned) == rotated(moves, size - 1) by {
       prove [move] + moves + [back] == [move] + moves[..size - 1] + [move] + [back]
       reduction.detour_cancels([move] + moves[..size - 1], [move], [])
@@ -134,6 +133,8 @@ proof fn one_move_rotates_core<S: Key + Copy + Owned>(moves: [Move<S>], move: Mo
   // Nothing cancels, so the stem is one move longer.
   prove core_of(turned) == core_of(moves) by {
     reduction.reduced_stays([move] + moves + [back])
+
+    // The old word is inside the two new moves.
     prove turned[1..size + 1] == moves
   }
 }

@@ -260,7 +260,6 @@ proof fn image_is_indexed(given: [Word<Int>], shortcuts: Shortcuts, pairs: Pairs
     if word.moves == moves { shortcuts.covers(word) }
   }
 
-  prove shortcuts.covers(given[move.symbol()])
   reduction.inverted_twice(given[move.symbol()].moves)
 }
 
@@ -283,9 +282,6 @@ proof fn products_of_two_are_found(
     image_is_indexed(given, shortcuts, pairs, first)
     image_is_indexed(given, shortcuts, pairs, second)
     image_is_indexed(given, shortcuts, pairs, second.inverse())
-    prove image(given, second) == inverted(v) by {
-      substitution.substituted_single(given, second.inverse())
-    }
 
     prove reduced(u + inverted(v)) == target.moves by {
       substitution.substituted_pair(given, recipe.moves)

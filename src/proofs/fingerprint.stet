@@ -27,7 +27,6 @@ proof fn joining_multiplies(a: [Move<Int>], b: [Move<Int>]) {
   start = b[..b.size - 1]
   joining_multiplies(a, start)
   prove fingerprint_of(a + b) == fingerprint_of(a + start).then(last)
-  prove fingerprint_of(b) == fingerprint_of(start).then(last)
   grouping_is_ignored(fingerprint_of(a), fingerprint_of(start), of_move(last))
 }
 

@@ -41,8 +41,14 @@ proof fn settled_is_folded<L: Key + Copy + Owned>(
     }
   } by {
     (first, second) = (folding.stand_ins[i], folding.stand_ins[j])
-    prove folding.holds(edges[first], first) and folding.are_parallel(edges[first], a)
-    prove folding.holds(edges[second], second) and folding.are_parallel(edges[second], b)
+
+    // Each stand-in is held, and is parallel to its edge.
+    prove folding.holds(edges[first], first)
+      and folding.are_parallel(edges[first], a)
+      and folding.holds(edges[second], second)
+      and folding.are_parallel(edges[second], b)
+
+    // Neither is waiting, so both are the group's exit for that label.
     prove first == second
   }
 }

@@ -39,7 +39,6 @@ proof fn partner_is_forced(u: [Move<Int>], v: [Move<Int>], undone: [Move<Int>]) 
   if reduced(undone + u) == v {
     reduction.reduced_join(undone + u, inverted(u))
     reduction.detour_cancels(undone, u, [])
-    reduction.reduced_stays(undone)
   } else {
     reduction.inverted_twice(undone)
     reduction.reduced_join(v + inverted(u), u)
@@ -93,10 +92,7 @@ proof fn one_word_reaches(u: [Move<Int>], v: [Move<Int>], depth: Size, other_dep
   count = lost(u, inverted(v))
   (head, tail) = (u[..u.size - count], inverted(v)[count..])
   product_keeps_ends(u, inverted(v))
-  if depth > head.size {
-    reduction.inverted_join(head, tail)
-    prove inverted(tail) == v[..v.size - count]
-  }
+  if depth > head.size { prove inverted(tail) == v[..v.size - count] }
 }
 
 proof fn no_pair_is_missed(

@@ -41,6 +41,7 @@ proof fn inverse_is_product<S: Key + Copy + Owned>(generators: [Word<S>], produc
   claim product.inverse().is_over(generators)
   claim product.inverse().written_out() == inverted(product.written_out())
 
+  // The prover can do without some of these steps, but not for every type of symbol.
   if product.factors.last() is some(last) {
     start = Product { factors: product.factors[..product.factors.size - 1] }
     inverse_is_product(generators, start)

@@ -64,12 +64,13 @@ pub proof fn inverted_twice<S: Key + Copy + Owned>(moves: [Move<S>]) {
 pub proof fn inverted_cancels<S: Key + Copy + Owned>(moves: [Move<S>]) {
   claim reduced(moves + inverted(moves)).size == 0
 
+  // The prover can do without some of these steps, but not for every type of symbol.
   if moves.last() is some(last) {
     start = moves[..moves.size - 1]
     turned = moves + [last.opposite()]
     inverted_cancels(start)
 
-    // The pair in the middle cancels. For many types of symbol, the prover needs each step here.
+    // The pair in the middle cancels.
     prove reduced(turned) == reduced(start) by { pair_cancels(reduced(start), last) }
 
     // That leaves the start and its inverse.

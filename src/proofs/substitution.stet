@@ -17,6 +17,7 @@ pub proof fn substituted_pair<S: Key + Copy + Owned>(given: [Word<S>], recipe: [
   require recipe.size == 2
   claim substituted(given, recipe) == image(given, recipe[0]) + image(given, recipe[1])
 
+  // This spares a search, for each type of symbol.
   prove substituted(given, recipe[..1]) == image(given, recipe[0])
 }
 
@@ -211,7 +212,11 @@ pub proof fn two_factors_make_product<S: Key + Copy + Owned>(
   recipe = Spelling { moves: [move_for(given, u, given.size), move_for(given, v, given.size)] }
   prove is_recipe(given, recipe.moves, reduced(u + v)) by {
     factor_has_move(given, u, given.size)
+
+    // The second word has a move too.
     factor_has_move(given, v, given.size)
+
+    // Their images are written one after the other.
     substituted_pair(given, recipe.moves)
   }
 }
