@@ -105,7 +105,7 @@ Short words can need an astronomically long recipe, so `recipe_for` and `relatio
 - Comparing recursive symbols can run out of stack, if they're very deep. So with those, `must not panic` is refused, and your `never panics` needs `except ["deep values"]`.
 - `substitute` is proved for one closure at a time, so the proofs here don't cover yours. Its result is proved for this project's sample closures that edit nothing, use no ports and can't panic. That it ends without a panic is proved for just one, in proved.stet's `replace_symbol`.
 
-`stet add` still lists the package's panics, run-time checks and four loops, since it doesn't read the claims that rule them out. Of those checks, a caller can only fail the one on the degree of `nth_root`. But `max_size` is a Size, so your own code panics if it passes a number below 0 or above 2^56.
+`stet add` still lists the package's panics, run-time checks and five loops, since it doesn't read the claims that rule them out. Of those checks, a caller can only fail the one on the degree of `nth_root`. But `max_size` is a Size, so your own code panics if it passes a number below 0 or above 2^56.
 
 ## What's only tested
 - `substitute` calls its closure once for each move, in order, and stops at the first failure.
