@@ -8,6 +8,21 @@ import ./samples { doubling_words, follow, prepare, random_product, random_words
 
 const highest = 1 << 56
 
+test "two words that cancel where they meet need a limit of 2" {
+  given: List<Text> = ["ab", "Bc"]
+  expect recipe(given, "ac", 2) == "0 1"
+  expect recipe(given, "CA", 2) == "1⁻¹ 0⁻¹"
+  expect recipe(given, "ac", 1) fails RecipeTooLong { max_size: 1 }
+  expect recipe(given, "ca", 1) is none
+}
+
+test "one word of a pair may cancel completely" {
+  given: List<Text> = ["abc", "CB"]
+  expect recipe(given, "a") == "0 1"
+  expect recipe(given, "aa", 4) == "0 1 0 1"
+  expect recipe(given, "aa", 3) fails RecipeTooLong { max_size: 3 }
+}
+
 test "two words that are scrambled together still have their products" {
   var u = word("a"), v = word("b")
   for _ in 0..17 { (u, v) = (u.times(v), u) }

@@ -37,6 +37,27 @@ test "a given word has a recipe of one move, even if the others build it" {
   expect follow(["aa", "aaa"], found) == "a"
 }
 
+test "a word that the others build can shorten a recipe" {
+  given: List<Text> = ["a", "b", "abAB"]
+  expect recipe(given, "baBA") == "2⁻¹"
+  expect recipe(given, "abA") == "2 1"
+}
+
+test "empty words only build the empty target" {
+  expect recipe(["", ""], "", 0) == "ε"
+  expect recipe(["", ""], "a", 0) is none
+}
+
+test "recipes are for the list as it was prepared, and name positions and not symbols" {
+  (zero, one) = (Word<Int>.single(0), Word<Int>.single(1))
+  var given: List<Word<Int>> = [one, zero]
+  recipes = Recipes.of(given)
+  given[0].push(:forward(7))
+  expect recipes.recipe_for(one.conjugated_by(zero)).map(found => "{found}") == "1 0 1⁻¹"
+  expect recipes.recipe_for(one).map(found => "{found}") == "0"
+  expect "{given[0]}" == "1 7" and recipes.recipe_for(given[0]) is none
+}
+
 test "an astronomical recipe is too long, and doesn't spoil the others" {
   given = doubling_words()
   recipes = Recipes.of(given)

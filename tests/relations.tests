@@ -36,6 +36,18 @@ test "a square and a cube have a relation of five moves" {
   expect recipes.relation(3) fails RecipeTooLong { max_size: 3 }
 }
 
+test "the relation of two words and their commutator is over four moves" {
+  recipes = prepare(["a", "b", "abAB"])
+  expect recipes.rank() == 2
+  expect recipes.relation(4) fails RecipeTooLong { max_size: 4 }
+}
+
+test "even an empty word's relation is over a limit of 0" {
+  recipes = prepare(["", ""])
+  expect recipes.rank() == 0
+  expect recipes.relation(0) fails RecipeTooLong { max_size: 0 }
+}
+
 test "astronomical recipes don't hide that there's no relation" {
   recipes = Recipes.of(doubling_words())
   expect recipes.rank() == 101

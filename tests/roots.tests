@@ -9,6 +9,14 @@ test "a repeat is found even where cancelling has hidden it" {
   expect word("cababC").root() == Root { base: word("cabC"), exponent: 2 }
 }
 
+test "a new start changes a root's base, and not its exponent" {
+  coil = word("cBABABAC")
+  expect coil.root() == Root { base: word("cBAC"), exponent: 3 }
+  expect coil.nth_root(2) is none
+  expect coil.started_at(2) == word("ABABAB")
+  expect coil.started_at(2).root() == Root { base: word("AB"), exponent: 3 }
+}
+
 test "a word that only nearly repeats is its own root" {
   nearly = word(each("a", "ababa", "abaB", "aabaa"))
   expect nearly.root() == Root { base: nearly, exponent: 1 }
