@@ -114,7 +114,7 @@ pub proof fn accepts_what_it_was_given<S: Key + Copy + Owned>(given: [Word<S>], 
     // It's the product of no factors.
     products.route_meets_itself(given, [])
   } else {
-    products.generator_meets_start(given, word)
+    products.given_word_meets_start(given, word)
     products.meeting_is_mutual(given, word.moves, [])
   }
 }

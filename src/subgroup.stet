@@ -11,34 +11,33 @@ import ./word { Word }
 // Where each move leads from each vertex of a folded graph.
 type Steps<S: Key + Copy + Owned> = Map<(Size, Move<S>), Size>
 
-// All the products of some words, its generators, and their inverses.
+// All the products of some given words and their inverses.
 pub type Subgroup<S: Key + Copy + Owned> {
   steps: Steps<S>,
+  // The given words. This name and the label in `of` are public, so users may rely on them.
   pub readonly generators: ProofOnly<List<Word<S>>>,
   routes: ProofOnly<List<List<Move<S>>>>,
 }
   claim is_reversible(@steps) and follows_routes(@steps, @generators, @routes)
-  claim every generator in @generators { walk(@steps, center, generator.moves) == center }
+  claim every word in @generators { walk(@steps, center, word.moves) == center }
 
-// Folds the generators into a graph, which can then be asked about any number of targets. For n
+// Folds the given words into a graph, which can then be asked about any number of targets. For n
 // moves in all, that takes O(n log n) steps.
 pub fn Subgroup.of(generators: [Word<S>]) -> Subgroup<S> {
   claim never panics
   claim terminates
   claim result.generators == generators
 
-  // It only runs out of numbers for its vertices if the generators have billions of moves.
-  claim before folding.too_many_vertices() {
-    generators.sum(generator => generator.moves.size) >= 1 << 32
-  }
+  // It only runs out of numbers for its vertices if the given words have billions of moves.
+  claim before folding.too_many_vertices() { generators.sum(word => word.moves.size) >= 1 << 32 }
 
   petals = Flower.of(generators)
 
   // allow(slow-guard): It's one pass over the edges.
   groups = folding.fold(petals.vertex_count, petals.edges)
   steps = steps_between(groups, petals.edges)
-  prove every generator in generators { walk(steps, center, generator.moves) == center } by {
-    path_survives(steps, groups, petals.edges, generator.moves, center)
+  prove every word in generators { walk(steps, center, word.moves) == center } by {
+    path_survives(steps, groups, petals.edges, word.moves, center)
   }
 
   proof cosets_are_folded(generators, petals.routes, petals.edges)
@@ -57,8 +56,8 @@ fn steps_between<S: Key + Copy + Owned>(groups: [Size], edges: [Edge<Move<S>>]) 
   steps
 }
 
-// Says whether some product of the generators and their inverses reduces to the target. Each may be
-// used any number of times, in any order. It takes one lookup for each of the target's moves.
+// Says whether some product of the given words and their inverses reduces to the target. Each may
+// be used any number of times, in any order. It takes one lookup for each of the target's moves.
 pub fn Subgroup.has(self, target: Word<S>) -> Bool {
   claim never panics
   claim result == can_build(@generators, target.moves)
@@ -113,12 +112,12 @@ spec fn are_steps_between<S: Key + Copy + Owned>(
 // Each step agrees with the routes to its two ends.
 spec fn follows_routes<S: Key + Copy + Owned>(
   steps: Steps<S>,
-  generators: [Word<S>],
+  given: [Word<S>],
   routes: [List<Move<S>>],
 ) -> Bool {
   center < routes.size and routes[center].size == 0 and every start, to in steps {
     start.0 < routes.size
       and to < routes.size
-      and routes_meet(generators, routes[start.0] + [start.1], routes[to])
+      and routes_meet(given, routes[start.0] + [start.1], routes[to])
   }
 }

@@ -51,9 +51,9 @@ pub table Letter | text: Str {
 
 pub fn spell(letters: [Letter]) -> Text { letters.map(letter => letter.text).join("") }
 
-// Multiplies the generators out in every way that never has more than max_size letters left.
-pub fn products(generators: [Text], max_size: Int) -> Set<Text> {
-  factors = generators.flat_map(generator => [generator, undo(generator)])
+// Multiplies the given words out in every way that never has more than max_size letters left.
+pub fn products(given: [Text], max_size: Int) -> Set<Text> {
+  factors = given.flat_map(letters => [letters, undo(letters)])
   var found = Set<Text>(), waiting: List<Text> = [""]
   while waiting.pop() is some(product) {
     if product.size > max_size or found.has(product) { continue }
@@ -64,13 +64,13 @@ pub fn products(generators: [Text], max_size: Int) -> Set<Text> {
   found
 }
 
-// Counts the independent loops of a graph of the generators, after merging until nothing changes.
-pub fn rank(generators: [Text]) -> Int {
+// Counts the independent loops of a graph of the given words, after merging until nothing changes.
+pub fn rank(given: [Text]) -> Int {
   var edges = List<(Int, u8, Int)>()
-  for generator in generators {
+  for letters in given {
     var from = 0
-    for at, letter in generator.bytes {
-      to = if at == generator.size - 1 { 0 } else { edges.size + 1 }
+    for at, letter in letters.bytes {
+      to = if at == letters.size - 1 { 0 } else { edges.size + 1 }
       edges += [(from, letter, to), (to, opposite(letter), from)]
       from = to
     }

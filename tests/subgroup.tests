@@ -3,11 +3,9 @@ import random
 import ./model { Letter }
 import ./notation { word }
 
-fn subgroup(generators: [Text]) -> Subgroup<Char> {
-  Subgroup.of(generators.map(letters => word(letters)))
-}
+fn subgroup(given: [Text]) -> Subgroup<Char> { Subgroup.of(given.map(letters => word(letters))) }
 
-test "a target may be shorter than every generator" {
+test "a target may be shorter than every given word" {
   expect subgroup(["aaaaa", "aaa"]).has(word("a"))
   expect subgroup(["ab", "abb"]).has(word("BAba"))
 }
@@ -18,11 +16,11 @@ test "a target has to come back to where it started" {
   expect not evens.has(word("aaa"))
 }
 
-test "a symbol that no generator has can't be built" {
+test "a symbol that no given word has can't be built" {
   expect not subgroup(["a", "b"]).has(word("acb"))
 }
 
-test "a generator can't be started elsewhere" {
+test "a given word can't be started elsewhere" {
   expect not subgroup(["ab"]).has(word("ba"))
   expect not subgroup(["abA"]).has(word("b"))
 }
@@ -33,11 +31,11 @@ test "with nothing to build from, only the empty word is accepted" {
   expect not trivial.has(word("a"))
 }
 
-test "every pair of short generators accepts just what multiplying out finds" {
-  generators = model.words("aAbB", 3).filter(letters => letters <= model.undo(letters))
+test "every pair of short words accepts just what multiplying out finds" {
+  short = model.words("aAbB", 3).filter(letters => letters <= model.undo(letters))
   targets = model.words("aAbB", 3)
-  for at, first in generators {
-    for second in generators[at..] {
+  for at, first in short {
+    for second in short[at..] {
       built = subgroup([first, second])
 
       // Some of these targets can only be reached by way of six letters.
@@ -47,7 +45,7 @@ test "every pair of short generators accepts just what multiplying out finds" {
   }
 }
 
-test "empty and repeated generators change nothing" (drawn: [List<Letter>; 2]) {
+test "empty and repeated words change nothing" (drawn: [List<Letter>; 2]) {
   (first, second) = (model.spell(drawn[0]), model.spell(drawn[1]))
   plain = subgroup([first, second])
   padded = subgroup(["", first, first, "", second, model.undo(first), second, ""])
@@ -59,13 +57,13 @@ test "empty and repeated generators change nothing" (drawn: [List<Letter>; 2]) {
 type Pick = Int where 0 <= it < 3
 
 test "every product is accepted" (drawn: [List<Letter>; 3], factors: List<(Pick, Bool)>) {
-  generators = drawn.map(letters => model.spell(letters))
+  given = drawn.map(letters => model.spell(letters))
   var product = ""
   for (pick, is_undone) in factors {
-    product += if is_undone { model.undo(generators[pick]) } else { generators[pick] }
+    product += if is_undone { model.undo(given[pick]) } else { given[pick] }
   }
 
-  expect subgroup(generators).has(word(product))
+  expect subgroup(given).has(word(product))
 }
 
 // Each of a, b and c shuffles some cups. This is where the letters take a ball from the first cup.
@@ -104,10 +102,10 @@ test "a long target is judged as a shell game judges it" (seed: u64, drawn: List
   var shuffles = List.filled(3, List.filled_by(1 + rng.below(5), cup => Int(cup)))
   for edit shuffle in shuffles { rng.shuffle(edit shuffle) }
 
-  // Multiplying one generator by another leaves the subgroup as it was, with more to fold.
-  var generators = round_trips(shuffles)
-  for at in 1..generators.size { generators[at] += generators[rng.below(at)] }
+  // Multiplying one word by another leaves the subgroup as it was, with more to fold.
+  var given = round_trips(shuffles)
+  for at in 1..given.size { given[at] += given[rng.below(at)] }
 
   target = model.spell(drawn)
-  expect subgroup(generators).has(word(target)) == (cup_after(shuffles, target) == 0)
+  expect subgroup(given).has(word(target)) == (cup_after(shuffles, target) == 0)
 }

@@ -2,24 +2,24 @@
 
 part of products
 
-proof fn builds<S: Key + Copy + Owned>(generators: [Word<S>], product: Product<S>) {
-  require product.is_over(generators)
-  claim can_build(generators, reduced(product.written_out()))
+proof fn builds<S: Key + Copy + Owned>(given: [Word<S>], product: Product<S>) {
+  require product.is_over(given)
+  claim can_build(given, reduced(product.written_out()))
 }
 
-proof fn can_build_join<S: Key + Copy + Owned>(generators: [Word<S>], a: [Move<S>], b: [Move<S>]) {
-  require can_build(generators, reduced(a)), can_build(generators, reduced(b))
-  claim can_build(generators, reduced(a + b))
+proof fn can_build_join<S: Key + Copy + Owned>(given: [Word<S>], a: [Move<S>], b: [Move<S>]) {
+  require can_build(given, reduced(a)), can_build(given, reduced(b))
+  claim can_build(given, reduced(a + b))
 
   reduction.reduced_join(a, b)
   prove every first: Product<S> {
     every second: Product<S> {
-      if first.is_over(generators) and second.is_over(generators) {
-        can_build(generators, reduced(reduced(first.written_out()) + reduced(second.written_out())))
+      if first.is_over(given) and second.is_over(given) {
+        can_build(given, reduced(reduced(first.written_out()) + reduced(second.written_out())))
       }
     }
   } by {
-    builds(generators, Product { factors: first.factors + second.factors })
+    builds(given, Product { factors: first.factors + second.factors })
     reduction.reduced_join(first.written_out(), second.written_out())
   }
 }
@@ -35,25 +35,23 @@ spec fn Product.inverse(self) -> Product<S> {
   }
 }
 
-proof fn inverse_is_product<S: Key + Copy + Owned>(generators: [Word<S>], product: Product<S>) {
-  require product.is_over(generators)
+proof fn inverse_is_product<S: Key + Copy + Owned>(given: [Word<S>], product: Product<S>) {
+  require product.is_over(given)
   decreases product.factors.size
-  claim product.inverse().is_over(generators)
+  claim product.inverse().is_over(given)
   claim product.inverse().written_out() == inverted(product.written_out())
 
   // The prover can do without some of these steps, but not for every type of symbol.
   if product.factors.last() is some(last) {
     start = Product { factors: product.factors[..product.factors.size - 1] }
-    inverse_is_product(generators, start)
+    inverse_is_product(given, start)
 
-    // The last factor's inverse is a generator or the inverse of one too.
-    prove any generator in generators {
-      inverted(last) == generator.moves or inverted(last) == inverted(generator.moves)
+    // The last factor's inverse is a given word or the inverse of one too.
+    prove any word in given {
+      inverted(last) == word.moves or inverted(last) == inverted(word.moves)
     } by {
-      prove every generator in generators {
-        inverted(inverted(generator.moves)) == generator.moves
-      } by {
-        reduction.inverted_twice(generator.moves)
+      prove every word in given { inverted(inverted(word.moves)) == word.moves } by {
+        reduction.inverted_twice(word.moves)
       }
     }
 
@@ -66,87 +64,84 @@ proof fn inverse_is_product<S: Key + Copy + Owned>(generators: [Word<S>], produc
   }
 }
 
-proof fn can_build_inverse<S: Key + Copy + Owned>(generators: [Word<S>], moves: [Move<S>]) {
-  require can_build(generators, reduced(moves))
-  claim can_build(generators, reduced(inverted(moves)))
+proof fn can_build_inverse<S: Key + Copy + Owned>(given: [Word<S>], moves: [Move<S>]) {
+  require can_build(given, reduced(moves))
+  claim can_build(given, reduced(inverted(moves)))
 
   reduction.inverted_reduced(moves)
   prove every product: Product<S> {
-    if product.is_over(generators) {
-      can_build(generators, reduced(inverted(reduced(product.written_out()))))
+    if product.is_over(given) {
+      can_build(given, reduced(inverted(reduced(product.written_out()))))
     }
   } by {
-    inverse_is_product(generators, product)
+    inverse_is_product(given, product)
     reduction.inverted_reduced(product.written_out())
   }
 }
 
-pub proof fn generator_meets_start<S: Key + Copy + Owned>(
-  generators: [Word<S>],
-  generator: Word<S>,
-) {
-  require generators.has(generator)
-  claim routes_meet(generators, generator.moves, [])
+pub proof fn given_word_meets_start<S: Key + Copy + Owned>(given: [Word<S>], word: Word<S>) {
+  require given.has(word)
+  claim routes_meet(given, word.moves, [])
 
-  builds(generators, Product { factors: [generator.moves] })
+  builds(given, Product { factors: [word.moves] })
 }
 
-pub proof fn route_meets_itself<S: Key + Copy + Owned>(generators: [Word<S>], route: [Move<S>]) {
-  claim routes_meet(generators, route, route)
+pub proof fn route_meets_itself<S: Key + Copy + Owned>(given: [Word<S>], route: [Move<S>]) {
+  claim routes_meet(given, route, route)
 
   // The round trip cancels to nothing, which is the product of no factors.
   reduction.inverted_cancels(route)
 
   // For some types of symbol, the prover doesn't find that product by itself.
-  builds(generators, Product<S> { factors: [] })
+  builds(given, Product<S> { factors: [] })
 }
 
 pub proof fn meeting_is_mutual<S: Key + Copy + Owned>(
-  generators: [Word<S>],
+  given: [Word<S>],
   a: [Move<S>],
   b: [Move<S>],
 ) {
-  require routes_meet(generators, a, b)
-  claim routes_meet(generators, b, a)
+  require routes_meet(given, a, b)
+  claim routes_meet(given, b, a)
 
-  can_build_inverse(generators, a + inverted(b))
+  can_build_inverse(given, a + inverted(b))
   reduction.inverted_join(a, inverted(b))
   reduction.inverted_twice(b)
 }
 
 pub proof fn meetings_chain<S: Key + Copy + Owned>(
-  generators: [Word<S>],
+  given: [Word<S>],
   a: [Move<S>],
   b: [Move<S>],
   c: [Move<S>],
 ) {
-  require routes_meet(generators, a, b), routes_meet(generators, b, c)
-  claim routes_meet(generators, a, c)
+  require routes_meet(given, a, b), routes_meet(given, b, c)
+  claim routes_meet(given, a, c)
 
-  can_build_join(generators, a + inverted(b), b + inverted(c))
+  can_build_join(given, a + inverted(b), b + inverted(c))
   reduction.detour_cancels(a, b, inverted(c))
 }
 
 pub proof fn same_step_meets<S: Key + Copy + Owned>(
-  generators: [Word<S>],
+  given: [Word<S>],
   a: [Move<S>],
   b: [Move<S>],
   move: Move<S>,
 ) {
-  require routes_meet(generators, a, b)
-  claim routes_meet(generators, a + [move], b + [move])
+  require routes_meet(given, a, b)
+  claim routes_meet(given, a + [move], b + [move])
 
   reduction.detour_cancels(a, [move], inverted(b))
 }
 
 pub proof fn step_back_meets<S: Key + Copy + Owned>(
-  generators: [Word<S>],
+  given: [Word<S>],
   from: [Move<S>],
   move: Move<S>,
   to: [Move<S>],
 ) {
-  require routes_meet(generators, from + [move], to)
-  claim routes_meet(generators, to + [move.inverse()], from)
+  require routes_meet(given, from + [move], to)
+  claim routes_meet(given, to + [move.inverse()], from)
 
-  meeting_is_mutual(generators, from + [move], to)
+  meeting_is_mutual(given, from + [move], to)
 }

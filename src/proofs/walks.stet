@@ -1,25 +1,23 @@
-// Why every word that can be built is accepted. Each generator still leads from the center back to
+// Why every word that can be built is accepted. Each given word still leads from the center back to
 // it after folding. So does any product of them then, and cancelling only leaves out detours.
 
 part of subgroup
 
 proof fn built_words_return<S: Key + Copy + Owned>(
   steps: Steps<S>,
-  generators: [Word<S>],
+  given: [Word<S>],
   target: [Move<S>],
 ) {
   require is_reversible(steps)
-  require every generator in generators { walk(steps, center, generator.moves) == center }
-  claim if can_build(generators, target) { walk(steps, center, target) == center }
+  require every word in given { walk(steps, center, word.moves) == center }
+  claim if can_build(given, target) { walk(steps, center, target) == center }
 
-  prove every generator in generators {
-    walk(steps, center, inverted(generator.moves)) == center
-  } by {
-    walk_back(steps, center, generator.moves, center)
+  prove every word in given { walk(steps, center, inverted(word.moves)) == center } by {
+    walk_back(steps, center, word.moves, center)
   }
 
   prove every product: Product<S> {
-    if product.is_over(generators) {
+    if product.is_over(given) {
       walk(steps, center, reduced(product.written_out())) == center
     }
   } by {
