@@ -5,7 +5,7 @@ part proofs/alphabet
 
 import ./reduction { Move, inverted, reduced }
 import ./substitution {
-  Spelling, has_recipe, has_relation, image, is_product_of_two, is_recipe, substituted,
+  Recipe, has_recipe, has_relation, image, is_product_of_two, is_recipe, substituted,
 }
 import ./word { Word }
 
@@ -45,43 +45,43 @@ pub spec fn Alphabet.knows(self, moves: [Move<S>]) -> Bool {
 }
 
 // Replaces each symbol with its number, or returns none if one has no number.
-pub fn Alphabet.spell(self, word: Word<S>) -> Word<Int>? {
+pub fn Alphabet.number(self, word: Word<S>) -> Word<Int>? {
   claim never panics
-  claim if result is some(spelled) {
-    @spells(word.moves, spelled.moves)
+  claim if result is some(numbered) {
+    @is_numbering(word.moves, numbered.moves)
   } else {
     not @knows(word.moves)
   }
 
   var moves = List<Move<Int>>()
   for at, move in word.moves {
-    invariant @spells(word.moves[..at], moves)
+    invariant @is_numbering(word.moves[..at], moves)
 
     number = try @numbers.get(move.symbol())
     moves.push(if move is :forward(_) { :forward(number) } else { :backward(number) })
   }
 
   proof reduction.reduced_stays(word.moves)
-  proof spelling_survives_cancelling(self, word.moves, moves)
+  proof numbering_survives_cancelling(self, word.moves, moves)
   Word.of(moves)
 }
 
-pub fn Alphabet.spell_each(self, words: [Word<S>]) -> List<Word<Int>>? {
+pub fn Alphabet.number_each(self, words: [Word<S>]) -> List<Word<Int>>? {
   claim never panics
-  claim if result is some(spelled) {
-    @spells_each(words, spelled)
+  claim if result is some(numbered) {
+    @are_numberings(words, numbered)
   } else {
     any word in words { not @knows(word.moves) }
   }
 
-  var spelled = List<Word<Int>>()
+  var numbered = List<Word<Int>>()
   for at, word in words {
-    invariant @spells_each(words[..at], spelled)
+    invariant @are_numberings(words[..at], numbered)
 
-    spelled.push(try @spell(word))
+    numbered.push(try @number(word))
   }
 
-  spelled
+  numbered
 }
 
 spec fn Alphabet.stands_for(self, move: Move<S>, numbered: Move<Int>) -> Bool {
@@ -89,11 +89,11 @@ spec fn Alphabet.stands_for(self, move: Move<S>, numbered: Move<Int>) -> Bool {
     and (move is :forward(_)) == (numbered is :forward(_))
 }
 
-pub spec fn Alphabet.spells(self, moves: [Move<S>], numbered: [Move<Int>]) -> Bool {
+pub spec fn Alphabet.is_numbering(self, moves: [Move<S>], numbered: [Move<Int>]) -> Bool {
   moves.size == numbered.size and every at in 0..moves.size { @stands_for(moves[at], numbered[at]) }
 }
 
-pub spec fn Alphabet.spells_each(self, words: [Word<S>], numbered: [Word<Int>]) -> Bool {
+pub spec fn Alphabet.are_numberings(self, words: [Word<S>], numbered: [Word<Int>]) -> Bool {
   words.size == numbered.size
-    and every at in 0..words.size { @spells(words[at].moves, numbered[at].moves) }
+    and every at in 0..words.size { @is_numbering(words[at].moves, numbered[at].moves) }
 }

@@ -11,7 +11,7 @@ import ./reduction { Move, inverted, reduced }
 import ./shortcuts { Shortcuts }
 import ./sliding
 import ./substitution {
-  Spelling, builds, has_recipe, has_relation, image, is_product_of_two, is_recipe, is_relation,
+  Recipe, builds, has_recipe, has_relation, image, is_product_of_two, is_recipe, is_relation,
   substituted,
 }
 import ./word { Word }

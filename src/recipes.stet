@@ -14,7 +14,7 @@ pub type Recipes<S: Key + Copy + Owned> {
   cookbook: Cookbook,
   pub readonly given: ProofOnly<List<Word<S>>>,
 }
-  claim @given.size <= 1 << 48 and @letters.spells_each(@given, @cookbook.given)
+  claim @given.size <= 1 << 48 and @letters.are_numberings(@given, @cookbook.given)
 
 // Prepares the words, which can then be asked for any number of recipes.
 pub fn Recipes.of(given: [Word<S>]) -> Recipes<S> {
@@ -23,7 +23,7 @@ pub fn Recipes.of(given: [Word<S>]) -> Recipes<S> {
   claim result.given == given
 
   letters = Alphabet.of(given)
-  cookbook = Cookbook.of(letters.spell_each(given) else panic("each symbol has a number"))
+  cookbook = Cookbook.of(letters.number_each(given) else panic("each symbol has a number"))
   Recipes { letters, cookbook, given: proof_only(given) }
 }
 
@@ -45,15 +45,15 @@ pub fn Recipes.recipe_for(self, target: Word<S>, max_size: Size = default_max_si
   }
 
   proof substitution.recipes_are_products(@given, target.moves)
-  spelled = @letters.spell(target) else {
+  numbered = @letters.number(target) else {
     proof alphabet.new_symbols_have_no_recipe(@letters, @given, @cookbook.given, target.moves)
     return none
   }
 
-  proof alphabet.same_targets(@letters, @given, @cookbook.given, target.moves, spelled.moves)
-  recipe = try @cookbook.recipe_for(spelled, max_size)
+  proof alphabet.same_targets(@letters, @given, @cookbook.given, target.moves, numbered.moves)
+  recipe = try @cookbook.recipe_for(numbered, max_size)
   proof alphabet.same_recipe(
-    @letters, @given, @cookbook.given, target.moves, spelled.moves, recipe.moves,
+    @letters, @given, @cookbook.given, target.moves, numbered.moves, recipe.moves,
   )
   recipe
 }

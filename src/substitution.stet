@@ -29,19 +29,19 @@ pub spec fn is_recipe<S: Key + Copy + Owned>(
 }
 
 // Moves over positions. There may be any number of them, even more than a Word could hold.
-pub spec data Spelling { moves: List<Move<Int>> }
+pub spec data Recipe { moves: List<Move<Int>> }
 
 pub spec fn has_recipe<S: Key + Copy + Owned>(given: [Word<S>], target: [Move<S>]) -> Bool {
   opaque
 
-  any recipe: Spelling { is_recipe(given, recipe.moves, target) }
+  any recipe: Recipe { is_recipe(given, recipe.moves, target) }
 }
 
 // Each of the two is a given word or the inverse of one, and they may be the same.
 pub spec fn is_product_of_two<S: Key + Copy + Owned>(given: [Word<S>], target: [Move<S>]) -> Bool {
   opaque
 
-  any recipe: Spelling {
+  any recipe: Recipe {
     recipe.moves.size == 2 and is_recipe(given, recipe.moves, target)
   }
 }
@@ -54,7 +54,7 @@ pub spec fn is_relation<S: Key + Copy + Owned>(given: [Word<S>], recipe: [Move<I
 pub spec fn has_relation<S: Key + Copy + Owned>(given: [Word<S>]) -> Bool {
   opaque
 
-  any recipe: Spelling { is_relation(given, recipe.moves) }
+  any recipe: Recipe { is_relation(given, recipe.moves) }
 }
 
 // Once both are cancelled, the recipe gives the moves and names no empty word.

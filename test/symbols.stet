@@ -66,7 +66,7 @@ fn relation_among<S: Key + Copy + Owned>(given: [Word<S>]) -> Word<Int>? {
   Recipes.of(given).relation()
 }
 
-fn builds<S: Key + Copy + Owned + Shown>(first: S, second: S) -> Bool {
+fn makes_words<S: Key + Copy + Owned + Shown>(first: S, second: S) -> Bool {
   move = Move<S>.forward(second)
   var word = Word.of([Move<S>.forward(first), move, move.inverse()])
   word.push(move.inverse())
@@ -148,7 +148,7 @@ fn finds_relations<S: Key + Copy + Owned>(a: Word<S>, b: Word<S>) -> Bool {
 
 fn try_symbols<S: Key + Copy + Owned + Shown>(kind: Str, first: S, second: S) {
   (a, b) = (Word.single(first), Word.single(second))
-  if not builds(first, second) { fail Wrong { kind, what: "word" } }
+  if not makes_words(first, second) { fail Wrong { kind, what: "word" } }
   if not multiplies(a, b) { fail Wrong { kind, what: "product" } }
   if not asks_in_order(first, second) { fail Wrong { kind, what: "call of the closure" } }
   if not refuses_long_power(a) { fail Wrong { kind, what: "limit on a power" } }

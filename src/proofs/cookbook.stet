@@ -137,7 +137,7 @@ proof fn exact_reading_rules_out_relations(reading: Reading, given: [Word<Int>])
   require reads_all(reading, given), reading.is_exact
   claim not has_relation(given)
 
-  prove every recipe: Spelling {
+  prove every recipe: Recipe {
     if is_relation(given, recipe.moves) { recipe.moves.size == 0 }
   } by {
     target_is_read_back(reading, given, recipe.moves, [])
@@ -210,7 +210,7 @@ proof fn round_trips_are_recipes(book: Cookbook, target: Word<Int>) {
     built_from_petals(book.petals, book.given, found.recipe, target.moves)
     reduction.reduced_stays(target.moves)
   } else {
-    prove every recipe: Spelling { not is_recipe(book.given, recipe.moves, target.moves) } by {
+    prove every recipe: Recipe { not is_recipe(book.given, recipe.moves, target.moves) } by {
       if is_recipe(book.given, recipe.moves, target.moves) {
         target_is_read_back(
           Reading { atlas: book.atlas, is_exact: false },
@@ -274,7 +274,7 @@ proof fn products_of_two_are_found(
   spec is_found = shortcuts.covers(target) or pairs.has_pair(target.moves, shortcuts)
   claim if is_product_of_two(given, target.moves) { has_recipe(given, target.moves) and is_found }
 
-  prove every recipe: Spelling {
+  prove every recipe: Recipe {
     if recipe.moves.size == 2 and is_recipe(given, recipe.moves, target.moves) { is_found }
   } by {
     (first, second) = (recipe.moves[0], recipe.moves[1])

@@ -2,7 +2,7 @@
 
 part of products
 
-proof fn builds<S: Key + Copy + Owned>(given: [Word<S>], product: Product<S>) {
+proof fn product_can_be_built<S: Key + Copy + Owned>(given: [Word<S>], product: Product<S>) {
   require product.is_over(given)
   claim can_build(given, reduced(product.written_out()))
 }
@@ -19,7 +19,7 @@ proof fn can_build_join<S: Key + Copy + Owned>(given: [Word<S>], a: [Move<S>], b
       }
     }
   } by {
-    builds(given, Product { factors: first.factors + second.factors })
+    product_can_be_built(given, Product { factors: first.factors + second.factors })
     reduction.reduced_join(first.written_out(), second.written_out())
   }
 }
@@ -83,7 +83,7 @@ pub proof fn given_word_meets_start<S: Key + Copy + Owned>(given: [Word<S>], wor
   require given.has(word)
   claim routes_meet(given, word.moves, [])
 
-  builds(given, Product { factors: [word.moves] })
+  product_can_be_built(given, Product { factors: [word.moves] })
 }
 
 pub proof fn route_meets_itself<S: Key + Copy + Owned>(given: [Word<S>], route: [Move<S>]) {
@@ -93,7 +93,7 @@ pub proof fn route_meets_itself<S: Key + Copy + Owned>(given: [Word<S>], route: 
   reduction.inverted_cancels(route)
 
   // For some types of symbol, the prover doesn't find that product by itself.
-  builds(given, Product<S> { factors: [] })
+  product_can_be_built(given, Product<S> { factors: [] })
 }
 
 pub proof fn meeting_is_mutual<S: Key + Copy + Owned>(

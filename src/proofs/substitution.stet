@@ -140,7 +140,7 @@ pub proof fn recipes_are_products<S: Key + Copy + Owned>(given: [Word<S>], targe
   require given.size <= 1 << 48
   claim has_recipe(given, target) == can_build(given, target)
 
-  prove every recipe: Spelling {
+  prove every recipe: Recipe {
     if is_recipe(given, recipe.moves, target) { can_build(given, target) }
   } by {
     recipe_is_product(given, recipe.moves)
@@ -209,7 +209,7 @@ pub proof fn two_factors_make_product<S: Key + Copy + Owned>(
   require any word in given { v == word.moves or v == inverted(word.moves) }
   claim is_product_of_two(given, reduced(u + v))
 
-  recipe = Spelling { moves: [move_for(given, u, given.size), move_for(given, v, given.size)] }
+  recipe = Recipe { moves: [move_for(given, u, given.size), move_for(given, v, given.size)] }
   prove is_recipe(given, recipe.moves, reduced(u + v)) by {
     factor_has_move(given, u, given.size)
 
