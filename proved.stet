@@ -3,7 +3,7 @@
 import ./freegroup { Move, Recipes, Subgroup, Word }
 import ./src/products
 import ./src/reduction
-import ./src/substitution
+import ./src/recipe_spec
 
 // No stored word has a move next to its own inverse.
 pub proof fn nothing_is_left_to_cancel<S: Key + Copy + Owned>(word: Word<S>) {
@@ -158,7 +158,7 @@ pub proof fn two_words_take_two_moves<S: Key + Copy + Owned>(
 
   reduction.inverted_twice(u.moves)
   reduction.inverted_twice(v.moves)
-  substitution.two_factors_make_product(given, u.moves, v.moves)
+  recipe_spec.two_factors_make_product(given, u.moves, v.moves)
 }
 
 // The claims on recipes have their own definition of substituting. This says that a user's call of
@@ -166,9 +166,9 @@ pub proof fn two_words_take_two_moves<S: Key + Copy + Owned>(
 // closure that can't panic on any symbol.
 pub fn follow_recipe(given: [Word<Int>], recipe: Word<Int>) -> Word<Int> {
   require every move in recipe.moves { 0 <= move.symbol() < given.size }
-  claim substitution.is_recipe(given, recipe.moves, result.moves)
+  claim recipe_spec.is_recipe(given, recipe.moves, result.moves)
 
-  proof substitution.substituted_in_one_pass(given, recipe.moves)
+  proof recipe_spec.substituted_in_one_pass(given, recipe.moves)
   recipe.substitute(position => given.get(position) else Word<Int>.empty())
 }
 

@@ -4,7 +4,7 @@
 part proofs/alphabet
 
 import ./reduction { Move, inverted, reduced }
-import ./substitution {
+import ./recipe_spec {
   Recipe, has_recipe, has_relation, image, is_product_of_two, is_recipe, substituted,
 }
 import ./word { Word }

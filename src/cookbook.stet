@@ -10,7 +10,7 @@ import ./pieces { Piece, PieceTable }
 import ./reduction { Move, inverted, reduced }
 import ./shortcuts { Shortcuts }
 import ./sliding
-import ./substitution {
+import ./recipe_spec {
   Recipe, builds, has_recipe, has_relation, image, is_product_of_two, is_recipe, is_relation,
   substituted,
 }

@@ -7,7 +7,7 @@ import ./atlas { Reading }
 import ./flower { center }
 import ./pieces { Piece, PieceTable }
 import ./reduction { Move, inverted, reduced }
-import ./substitution { builds }
+import ./recipe_spec { builds }
 import ./word { Word }
 
 pub type Role =
@@ -136,7 +136,7 @@ fn Diagram.add_petal(edit self, position: Size, moves: [Move<Int>]) {
 
   piece = @table.single(position)
   arc = Arc { from: tip, role: :step(last), piece, to: center }
-  proof substitution.builds_given(@given, position)
+  proof recipe_spec.builds_given(@given, position)
   prove arc.is_on_route(@given, @routes)
   proof path_grows(@arcs, moves[..moves.size - 1], arc)
   proof petals_survive_push(@arcs, @given, position, arc)

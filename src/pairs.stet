@@ -10,7 +10,7 @@ import ./factors { Factors, Span, start_alike }
 import ./fingerprint { Fingerprint, fingerprint_of }
 import ./reduction { Move, inverted, is_reduced, reduced }
 import ./shortcuts { Shortcuts }
-import ./substitution { is_recipe }
+import ./recipe_spec { is_recipe }
 import ./word { Word }
 
 pub type Pairs {
@@ -59,7 +59,7 @@ pub fn Pairs.recipe_for(self, target: Word<Int>, shortcuts: Shortcuts) -> Word<I
     return none
   }
 
-  proof substitution.recipe_for_inverse(shortcuts.given, undoing.moves, undone.moves)
+  proof recipe_spec.recipe_for_inverse(shortcuts.given, undoing.moves, undone.moves)
   undoing.inverse()
 }
 
@@ -136,8 +136,8 @@ fn recipe_from(u: Word<Int>, undone: Word<Int>, shortcuts: Shortcuts) -> Word<In
 
   v = undone.times(u)
   (first, second) = (try shortcuts.recipe_for(u), try shortcuts.recipe_for(v))
-  proof substitution.recipe_for_inverse(shortcuts.given, second.moves, v.moves)
-  proof substitution.recipe_for_product(
+  proof recipe_spec.recipe_for_inverse(shortcuts.given, second.moves, v.moves)
+  proof recipe_spec.recipe_for_product(
     shortcuts.given,
     first.moves,
     u.moves,

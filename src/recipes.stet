@@ -3,7 +3,7 @@
 import ./alphabet { Alphabet }
 import ./cookbook { Cookbook, RecipeTooLong }
 import ./products { can_build }
-import ./substitution { has_relation, is_product_of_two, is_recipe, is_relation }
+import ./recipe_spec { has_relation, is_product_of_two, is_recipe, is_relation }
 import ./word { Word }
 
 const default_max_size = 1_000_000
@@ -44,7 +44,7 @@ pub fn Recipes.recipe_for(self, target: Word<S>, max_size: Size = default_max_si
     succeeds and result is some(found) and found.moves.size <= 2
   }
 
-  proof substitution.recipes_are_products(@given, target.moves)
+  proof recipe_spec.recipes_are_products(@given, target.moves)
   numbered = @letters.number(target) else {
     proof alphabet.new_symbols_have_no_recipe(@letters, @given, @cookbook.given, target.moves)
     return none

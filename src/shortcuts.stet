@@ -2,7 +2,7 @@
 // empty word.
 
 import ./reduction { Move, inverted }
-import ./substitution { is_recipe, is_relation }
+import ./recipe_spec { is_recipe, is_relation }
 import ./word { Word }
 
 pub type Shortcuts {
@@ -54,7 +54,7 @@ pub fn Shortcuts.recipe_for(self, target: Word<Int>) -> Word<Int>? {
   undone = try @positions.get(target.inverse())
   prove @is_first(undone)
   prove inverted([Move<Int>.forward(undone)]) == [Move<Int>.backward(undone)]
-  proof substitution.substituted_single(@given, Move<Int>.backward(undone))
+  proof recipe_spec.substituted_single(@given, Move<Int>.backward(undone))
   Word<Int>.single(undone).inverse()
 }
 
@@ -80,7 +80,7 @@ internal fn Shortcuts.relation_at(self, position: Size, word: Word<Int>) -> Word
   }
 
   var relation = try @recipe_for(word)
-  proof substitution.undoing_target_leaves_nothing(@given, relation.moves, position)
+  proof recipe_spec.undoing_target_leaves_nothing(@given, relation.moves, position)
   relation.push(:backward(position))
   if relation.is_empty() { none } else { relation }
 }

@@ -128,8 +128,7 @@ pub proof fn same_relations<S: Key + Copy + Owned>(
   claim has_relation(given) == has_relation(numbered)
 
   prove every recipe: Recipe {
-    substitution.is_relation(given, recipe.moves)
-      == substitution.is_relation(numbered, recipe.moves)
+    recipe_spec.is_relation(given, recipe.moves) == recipe_spec.is_relation(numbered, recipe.moves)
   } by {
     same_recipe(letters, given, numbered, [], [], recipe.moves)
   }

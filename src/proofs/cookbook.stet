@@ -112,7 +112,7 @@ proof fn recipe_is_read_back(reading: Reading, given: [Word<Int>], recipe: [Move
     substituted(given, start),
     start,
     center,
-    substitution.image(given, last),
+    recipe_spec.image(given, last),
     [last],
     center,
   )
@@ -164,7 +164,7 @@ proof fn trip_is_on_route(
   prove step.as_arc((shorter.to, last)).is_on_route(petals, routes)
   (middle, back) = (routes[shorter.to], routes[step.to])
   (a, b) = (between([], start, middle), between(middle, [last], back))
-  substitution.builds_product(petals, shorter.recipe, a, step.piece.moves, b, trip.recipe)
+  recipe_spec.builds_product(petals, shorter.recipe, a, step.piece.moves, b, trip.recipe)
   diagram.between_chain([], start, middle, [last], back, moves)
 }
 
@@ -284,7 +284,7 @@ proof fn products_of_two_are_found(
     image_is_indexed(given, shortcuts, pairs, second.inverse())
 
     prove reduced(u + inverted(v)) == target.moves by {
-      substitution.substituted_pair(given, recipe.moves)
+      recipe_spec.substituted_pair(given, recipe.moves)
     }
 
     // If either word is empty, the target is the other one.

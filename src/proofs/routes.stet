@@ -69,7 +69,7 @@ pub proof fn flipped_is_on_route(given: [Word<Int>], routes: [List<Move<Int>>], 
 
   flipped_moves(arc)
   between_back(routes[arc.from], arc.moves(), routes[arc.to])
-  substitution.builds_inverse(
+  recipe_spec.builds_inverse(
     given,
     arc.piece.moves,
     between(routes[arc.from], arc.moves(), routes[arc.to]),
@@ -89,6 +89,6 @@ proof fn joined_is_on_route(
 
   (out, middle, back) = (routes[first.from], routes[first.to], routes[second.to])
   (a, b) = (between(out, first.moves(), middle), between(middle, second.moves(), back))
-  substitution.builds_product(given, first.piece.moves, a, second.piece.moves, b, both.piece.moves)
+  recipe_spec.builds_product(given, first.piece.moves, a, second.piece.moves, b, both.piece.moves)
   between_chain(out, first.moves(), middle, second.moves(), back, both.moves())
 }

@@ -1,7 +1,7 @@
-// What it means to substitute words into a recipe. This module is only for claims, and knows
-// nothing of graphs.
+// What it means to be a recipe or a relation. This module is only for claims, and knows nothing of
+// graphs.
 
-part proofs/substitution
+part proofs/recipe_spec
 
 import ./products { Product, can_build }
 import ./reduction { Move, directed, inverted, is_reduced, reduced }

@@ -1,6 +1,6 @@
-// Substituting respects products, inverses and cancellation.
+// Recipes can be multiplied, inverted and cancelled, and they give just what can be built.
 
-part of substitution
+part of recipe_spec
 
 pub proof fn substituted_join(given: [Word<Int>], a: [Move<Int>], b: [Move<Int>]) {
   claim substituted(given, a + b) == substituted(given, a) + substituted(given, b)
