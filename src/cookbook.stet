@@ -5,6 +5,7 @@ part proofs/cookbook
 import ./atlas { Atlas, Reading, Trip }
 import ./diagram { Diagram, between }
 import ./flower { center }
+import ./lists { list_limit }
 import ./pairs { Pairs }
 import ./pieces { Piece, PieceTable }
 import ./reduction { Move, inverted, reduced }

@@ -5,6 +5,7 @@ part proofs/routes, proofs/placements, proofs/independence
 
 import ./atlas { Reading }
 import ./flower { center }
+import ./lists { list_limit }
 import ./pieces { Piece, PieceTable }
 import ./reduction { Move, inverted, reduced }
 import ./recipe_spec { builds }
@@ -115,7 +116,7 @@ spec fn Diagram.is_flower(self) -> Bool {
 // A petal's last arc carries its word's position, and the others carry nothing.
 fn Diagram.add_petal(edit self, position: Size, moves: [Move<Int>]) {
   proved require position == @added and position < @given.size and moves == @given[position].moves
-  proved require @is_flower() and position < 1 << 48
+  proved require @is_flower() and position < list_limit
   claim never panics
   claim @given == old @given and @added == position + 1 and @is_flower()
 

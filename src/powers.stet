@@ -2,9 +2,6 @@
 
 part of word
 
-// The most items that a List can have.
-const list_limit = 1 << 48
-
 pub data TooLong { max_size: Size }
 
 TooLong is Shown {

@@ -3,6 +3,7 @@
 
 part proofs/recipe_spec
 
+import ./lists { list_limit }
 import ./products { Product, can_build }
 import ./reduction { Move, directed, inverted, is_reduced, reduced }
 import ./word { Word }

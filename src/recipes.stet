@@ -2,6 +2,7 @@
 
 import ./alphabet { Alphabet }
 import ./cookbook { Cookbook, RecipeTooLong }
+import ./lists { list_limit }
 import ./products { can_build }
 import ./recipe_spec { has_relation, is_product_of_two, is_recipe, is_relation }
 import ./word { Word }
@@ -14,7 +15,7 @@ pub type Recipes<S: Key + Copy + Owned> {
   cookbook: Cookbook,
   pub readonly given: ProofOnly<List<Word<S>>>,
 }
-  claim @given.size <= 1 << 48 and @letters.are_numberings(@given, @cookbook.given)
+  claim @given.size <= list_limit and @letters.are_numberings(@given, @cookbook.given)
 
 // Prepares the words, which can then be asked for any number of recipes.
 pub fn Recipes.of(given: [Word<S>]) -> Recipes<S> {

@@ -4,6 +4,7 @@ part proofs/walks, proofs/cosets
 
 import ./flower { Flower, center }
 import ./folding { Edge }
+import ./lists { list_limit }
 import ./products { Product, can_build, routes_meet }
 import ./reduction { Move, inverted, reduced }
 import ./word { Word }

@@ -2,6 +2,7 @@
 
 part conjugacy, powers, roots, proofs/conjugacy, proofs/roots
 
+import ./lists { list_limit }
 import ./reduction {
   Move, conjugated, core_of, directed, followed_by, inverted, is_reduced, reduced, repeated,
 }

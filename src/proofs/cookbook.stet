@@ -28,7 +28,7 @@ spec fn is_on_route(map: Atlas, petals: [Word<Int>], routes: [List<Move<Int>>]) 
 spec fn reads_all(reading: Reading, given: [Word<Int>]) -> Bool {
   opaque
 
-  reading.atlas.is_reversible() and given.size <= 1 << 48 and every position, word in given {
+  reading.atlas.is_reversible() and given.size <= list_limit and every position, word in given {
     reading.leads(center, word.moves, [Move<Int>.forward(position)], center)
   }
 }
@@ -52,7 +52,7 @@ proof fn atlas_is_sound(map: Atlas, folded: Diagram) {
 }
 
 proof fn atlas_is_complete(reading: Reading, folded: Diagram, given: [Word<Int>]) {
-  require is_atlas_of(reading.atlas, folded), folded.added == given.size, given.size <= 1 << 48
+  require is_atlas_of(reading.atlas, folded), folded.added == given.size, given.size <= list_limit
   require are_among(folded.given, given), every word in given { is_covered(folded.given, word) }
   require if reading.is_exact {
     (every petal in folded.given { petal.moves.size > 0 })

@@ -6,7 +6,7 @@ part of subgroup
 
 // For each vertex, the lowest one whose route meets its own.
 spec fn coset_numbers<S: Key + Copy + Owned>(given: [Word<S>], routes: [List<Move<S>>]) -> [Size] {
-  require routes.size <= 1 << 48
+  require routes.size <= list_limit
 
   routes.map(route => Size(routes.find_where(other => routes_meet(given, other, route)) else 0))
 }
@@ -17,7 +17,7 @@ proof fn numbers_name_cosets<S: Key + Copy + Owned>(
   a: Size,
   b: Size,
 ) {
-  require routes.size <= 1 << 48, a < routes.size, b < routes.size
+  require routes.size <= list_limit, a < routes.size, b < routes.size
 
   spec cosets = coset_numbers(given, routes)
   claim (cosets[a] == cosets[b]) == routes_meet(given, routes[a], routes[b])
@@ -37,7 +37,7 @@ proof fn cosets_are_folded<S: Key + Copy + Owned>(
   routes: [List<Move<S>>],
   edges: [Edge<Move<S>>],
 ) {
-  require routes.size <= 1 << 48, flower.follows_routes(edges, given, routes)
+  require routes.size <= list_limit, flower.follows_routes(edges, given, routes)
 
   spec cosets = coset_numbers(given, routes)
   claim folding.is_folded(edges, cosets)
@@ -65,7 +65,7 @@ proof fn folding_keeps_routes<S: Key + Copy + Owned>(
   given: [Word<S>],
   routes: [List<Move<S>>],
 ) {
-  require routes.size <= 1 << 48, groups.size == routes.size
+  require routes.size <= list_limit, groups.size == routes.size
   require flower.follows_routes(edges, given, routes), are_steps_between(steps, groups, edges)
   require every vertex, group in groups {
     group <= vertex and coset_numbers(given, routes)[vertex] == coset_numbers(given, routes)[group]

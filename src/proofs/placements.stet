@@ -124,7 +124,7 @@ proof fn path_grows(arcs: [Arc], moves: [Move<Int>], added: Arc) {
 }
 
 proof fn one_more_petal(arcs: [Arc], given: [Word<Int>], position: Size) {
-  require has_petals(arcs, given, position), position < given.size, position < 1 << 48
+  require has_petals(arcs, given, position), position < given.size, position < list_limit
 
   spec moves = given[position].moves
 

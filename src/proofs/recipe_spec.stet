@@ -137,7 +137,7 @@ pub proof fn undoing_target_leaves_nothing(
 
 // A recipe is just another way to write a product.
 pub proof fn recipes_are_products<S: Key + Copy + Owned>(given: [Word<S>], target: [Move<S>]) {
-  require given.size <= 1 << 48
+  require given.size <= list_limit
   claim has_recipe(given, target) == can_build(given, target)
 
   prove every recipe: Recipe {
@@ -204,7 +204,7 @@ pub proof fn two_factors_make_product<S: Key + Copy + Owned>(
   u: [Move<S>],
   v: [Move<S>],
 ) {
-  require given.size <= 1 << 48
+  require given.size <= list_limit
   require any word in given { u == word.moves or u == inverted(word.moves) }
   require any word in given { v == word.moves or v == inverted(word.moves) }
   claim is_product_of_two(given, reduced(u + v))
@@ -225,14 +225,14 @@ spec fn recipe_of<S: Key + Copy + Owned>(
   given: [Word<S>],
   factors: [List<Move<S>>],
 ) -> [Move<Int>] {
-  require given.size <= 1 << 48
+  require given.size <= list_limit
 
   last = factors.last() else return []
   recipe_of(given, factors[..factors.size - 1]) + [move_for(given, last, given.size)]
 }
 
 proof fn product_is_recipe<S: Key + Copy + Owned>(given: [Word<S>], factors: [List<Move<S>>]) {
-  require given.size <= 1 << 48, Product { factors }.is_over(given)
+  require given.size <= list_limit, Product { factors }.is_over(given)
   decreases factors.size
   claim every move in recipe_of(given, factors) { 0 <= move.symbol() < given.size }
   claim substituted(given, recipe_of(given, factors)) == Product { factors }.written_out()
