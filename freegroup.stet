@@ -3,7 +3,7 @@
 
 pub module
 
-import ./src/cookbook
+import ./src/recipe_limit
 import ./src/recipes
 import ./src/reduction
 import ./src/subgroup
@@ -28,4 +28,4 @@ pub type Subgroup<S: Key + Copy + Owned> = subgroup.Subgroup<S>
 pub type Recipes<S: Key + Copy + Owned> = recipes.Recipes<S>
 
 // What Recipes fails with if an answer or its working would be too long.
-pub type RecipeTooLong = cookbook.RecipeTooLong
+pub type RecipeTooLong = recipe_limit.RecipeTooLong

@@ -8,6 +8,7 @@ import ./flower { center }
 import ./lists { list_limit }
 import ./pairs { Pairs }
 import ./pieces { Piece, PieceTable }
+import ./recipe_limit { RecipeTooLong, within_limit, work_out }
 import ./reduction { Move, inverted, reduced }
 import ./shortcuts { Shortcuts }
 import ./sliding
@@ -16,23 +17,6 @@ import ./recipe_spec {
   substituted,
 }
 import ./word { Word }
-
-// Working of up to this many moves is always finished, however low the limit is.
-const free_working = 1_000_000
-
-// Longer working often cancels to a short recipe, so it's tried too. It may write ten moves for
-// each that the limit allows, within these bounds. The upper one keeps a huge limit from filling
-// memory with a recipe that's longer still.
-const least_budget = 10 * free_working
-const most_budget = 50 * free_working
-
-pub data RecipeTooLong { max_size: Size }
-
-RecipeTooLong is Shown {
-  fn text(self) -> LogLine {
-    "the recipe or its working would have more moves than max_size, which is {@max_size}"
-  }
-}
 
 pub type Cookbook {
   shortcuts: Shortcuts,
@@ -160,7 +144,7 @@ pub fn Cookbook.recipe_for(self, target: Word<Int>, max_size: Size) -> Word<Int>
   parts = try @atlas.round_trip(target.moves)
   if @pairs.recipe_for(target, @shortcuts) is some(recipe) { return within_limit(recipe, max_size) }
 
-  within_limit(@work_out(parts, max_size), max_size)
+  work_out(@table, parts, max_size)
 }
 
 pub fn Cookbook.relation(self, max_size: Size) -> Word<Int>? fails RecipeTooLong {
@@ -177,28 +161,5 @@ pub fn Cookbook.relation(self, max_size: Size) -> Word<Int>? fails RecipeTooLong
   }
 
   easiest = try @loops.min_by(piece => @table.working(piece))
-  within_limit(@work_out([easiest], max_size), max_size)
-}
-
-fn within_limit(take recipe: Word<Int>, max_size: Size) -> Word<Int> fails RecipeTooLong {
-  if recipe.size() > max_size { fail RecipeTooLong { max_size } }
-  recipe
-}
-
-fn Cookbook.work_out(self, parts: [Piece], max_size: Size) -> Word<Int> fails RecipeTooLong {
-  proved require every piece in parts { @table.holds(piece) }
-  claim never panics
-  claim terminates
-  claim if succeeds { result.moves == reduced(pieces.product(parts)) }
-
-  var working = 0
-  for piece in parts { working = working.saturating_add(@table.working(piece)) }
-
-  @table.write_out(parts, budget_for(working, max_size)) else fail RecipeTooLong { max_size }
-}
-
-// How many moves may be written, to cancel pieces that have this much working in all.
-fn budget_for(working: Int, max_size: Size) -> Int {
-  if working <= max(max_size, free_working) { return Int.max_value() }
-  (10 * Int(max_size)).clamp(least_budget, most_budget)
+  work_out(@table, [easiest], max_size)
 }

@@ -1,13 +1,12 @@
 // Shows how a target is built from some given words.
 
 import ./alphabet { Alphabet }
-import ./cookbook { Cookbook, RecipeTooLong }
+import ./cookbook { Cookbook }
 import ./lists { list_limit }
 import ./products { can_build }
+import ./recipe_limit { RecipeTooLong, default_max_size }
 import ./recipe_spec { has_relation, is_product_of_two, is_recipe, is_relation }
 import ./word { Word }
-
-const default_max_size = 1_000_000
 
 // Some words, prepared for finding recipes. A recipe is a word whose symbols are their positions.
 pub type Recipes<S: Key + Copy + Owned> {
