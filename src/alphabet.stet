@@ -3,10 +3,10 @@
 
 part proofs/alphabet
 
-import ./reduction { Move, inverted, reduced }
 import ./recipe_spec {
   Recipe, has_recipe, has_relation, image, is_product_of_two, is_recipe, substituted,
 }
+import ./reduction { Move, inverted, reduced }
 import ./word { Word }
 
 pub type Alphabet<S: Key + Copy + Owned> { numbers: Map<S, Int> }

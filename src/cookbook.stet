@@ -9,13 +9,13 @@ import ./lists { list_limit }
 import ./pairs { Pairs }
 import ./pieces { Piece, PieceTable }
 import ./recipe_limit { RecipeTooLong, within_limit, work_out }
-import ./reduction { Move, inverted, reduced }
-import ./shortcuts { Shortcuts }
-import ./sliding
 import ./recipe_spec {
   Recipe, builds, has_recipe, has_relation, image, is_product_of_two, is_recipe, is_relation,
   substituted,
 }
+import ./reduction { Move, inverted, reduced }
+import ./shortcuts { Shortcuts }
+import ./sliding
 import ./word { Word }
 
 pub type Cookbook {

@@ -7,8 +7,8 @@ import ./atlas { Reading }
 import ./flower { center }
 import ./lists { list_limit }
 import ./pieces { Piece, PieceTable }
-import ./reduction { Move, inverted, reduced }
 import ./recipe_spec { builds }
+import ./reduction { Move, inverted, reduced }
 import ./word { Word }
 
 pub type Role =

@@ -8,9 +8,9 @@ part proofs/pairs
 
 import ./factors { Factors, Span, start_alike }
 import ./fingerprint { Fingerprint, fingerprint_of }
+import ./recipe_spec { is_recipe }
 import ./reduction { Move, inverted, is_reduced, reduced }
 import ./shortcuts { Shortcuts }
-import ./recipe_spec { is_recipe }
 import ./word { Word }
 
 pub type Pairs {

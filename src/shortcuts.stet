@@ -1,8 +1,8 @@
 // The recipes that need no working out, which are those of the given words, their inverses and the
 // empty word.
 
-import ./reduction { Move, inverted }
 import ./recipe_spec { is_recipe, is_relation }
+import ./reduction { Move, inverted }
 import ./word { Word }
 
 pub type Shortcuts {
