@@ -10,8 +10,7 @@ import ./pairs { Pairs }
 import ./pieces { Piece, PieceTable }
 import ./recipe_limit { RecipeTooLong, within_limit, work_out }
 import ./recipe_spec {
-  Recipe, builds, has_recipe, has_relation, image, is_product_of_two, is_recipe, is_relation,
-  substituted,
+  Recipe, builds, has_recipe, has_relation, is_product_of_two, is_recipe, is_relation, substituted,
 }
 import ./reduction { Move, inverted, reduced }
 import ./shortcuts { Shortcuts }
@@ -19,7 +18,6 @@ import ./sliding
 import ./word { Word }
 
 pub type Cookbook {
-  shortcuts: Shortcuts,
   pairs: Pairs,
   atlas: Atlas,
   table: PieceTable,
@@ -32,8 +30,7 @@ pub type Cookbook {
   petals: ProofOnly<List<Word<Int>>>,
   routes: ProofOnly<List<List<Move<Int>>>>,
 }
-  claim @shortcuts.given == @given and are_among(@petals, @given)
-  claim are_indexed(@given, @shortcuts, @pairs)
+  claim @pairs.shortcuts.given == @given and are_among(@petals, @given)
   claim every _, step in @atlas.steps { @table.holds(step.piece) }
   claim is_on_route(@atlas, @petals, @routes)
   claim reads_all(Reading { atlas: @atlas, is_exact: false }, @given)
@@ -65,13 +62,9 @@ pub fn Cookbook.of(given: [Word<Int>]) -> Cookbook {
     }
   }
 
-  pairs = Pairs.of(petals.filter(petal => not petal.is_empty()))
-  proof petals_index_all(given, petals, shortcuts, pairs)
-
   rank = given.size - repeats.size - loops.size
   Cookbook {
-    shortcuts,
-    pairs,
+    pairs: Pairs.of(shortcuts),
     atlas: map,
     table: folded.table,
     repeats,
@@ -136,13 +129,13 @@ pub fn Cookbook.recipe_for(self, target: Word<Int>, max_size: Size) -> Word<Int>
     succeeds and result is some(found) and found.moves.size <= 2
   }
 
-  proof products_of_two_are_found(@given, @shortcuts, @pairs, target)
+  proof recipe_spec.products_of_two_have_recipes(@given, target.moves)
   proof round_trips_are_recipes(self, target)
-  if @shortcuts.recipe_for(target) is some(recipe) { return within_limit(recipe, max_size) }
+  if @pairs.shortcuts.recipe_for(target) is some(recipe) { return within_limit(recipe, max_size) }
 
   // This comes first, so that no pair is searched for if the target can't be built.
   parts = try @atlas.round_trip(target.moves)
-  if @pairs.recipe_for(target, @shortcuts) is some(recipe) { return within_limit(recipe, max_size) }
+  if @pairs.recipe_for(target) is some(recipe) { return within_limit(recipe, max_size) }
 
   work_out(@table, parts, max_size)
 }

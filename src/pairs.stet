@@ -8,70 +8,63 @@ part proofs/pairs
 
 import ./factors { Factors, Span, start_alike }
 import ./fingerprint { Fingerprint, fingerprint_of }
-import ./recipe_spec { is_recipe }
+import ./recipe_spec { Recipe, image, is_product_of_two, is_recipe }
 import ./reduction { Move, inverted, is_reduced, reduced }
 import ./shortcuts { Shortcuts }
 import ./word { Word }
 
 pub type Pairs {
+  // These give each half of a pair its move in the recipe.
+  pub readonly shortcuts: Shortcuts,
   factors: Factors,
   // One for each factor, in the same order.
   fingerprints: List<Fingerprint>,
   digests: Set<u64>,
 }
+  claim are_indexed(@shortcuts, @factors)
   claim @fingerprints.size == @factors.words.size and every at, word in @factors.words {
     @fingerprints[at] == fingerprint_of(word.moves) and @digests.has(@fingerprints[at].digest())
   }
 
-pub spec fn Pairs.has(self, moves: [Move<Int>]) -> Bool { @factors.has(moves) }
-
-pub fn Pairs.of(given: [Word<Int>]) -> Pairs {
+internal fn Pairs.of(take shortcuts: Shortcuts) -> Pairs {
+  proved require every word in shortcuts.given { shortcuts.covers(word) }
   claim never panics
   claim terminates
-  claim every word in given { result.has(word.moves) and result.has(inverted(word.moves)) }
+  claim result.shortcuts.given == (old shortcuts).given
 
-  sorted = Factors.of(given)
+  sorted = Factors.of(shortcuts.distinct_words())
   fingerprints = sorted.words.map(word => Fingerprint.of(word))
   digests = Set.of(fingerprints.map(each => each.digest()))
-  Pairs { factors: sorted, fingerprints, digests }
+  proof distinct_words_are_enough(shortcuts, sorted)
+  Pairs { shortcuts, factors: sorted, fingerprints, digests }
 }
 
-// Returns a recipe of at most two moves. The shortcuts have to be for the same words.
-pub fn Pairs.recipe_for(self, target: Word<Int>, shortcuts: Shortcuts) -> Word<Int>? {
+// Returns a recipe of at most two moves. It may miss a target that has a shortcut.
+pub fn Pairs.recipe_for(self, target: Word<Int>) -> Word<Int>? {
   claim never panics
   claim terminates
   claim if result is some(recipe) {
-    is_recipe(shortcuts.given, recipe.moves, target.moves) and recipe.moves.size <= 2
+    is_recipe(@shortcuts.given, recipe.moves, target.moves) and recipe.moves.size <= 2
   } else {
-    not @has_pair(target.moves, shortcuts)
+    @shortcuts.covers(target) or not is_product_of_two(@shortcuts.given, target.moves)
   }
 
   if target.is_empty() { return Word<Int>.empty() }
   undone = target.inverse()
   (firsts, seconds) = @candidates(target, undone)
-  if @search(firsts, undone, shortcuts) is some(recipe) {
+  if @search(firsts, undone) is some(recipe) {
     proof reduction.inverted_twice(target.moves)
     return recipe
   }
 
-  undoing = @search(seconds, target, shortcuts) else {
-    proof no_pair_is_missed(self, shortcuts, target.moves, firsts, seconds)
+  undoing = @search(seconds, target) else {
+    proof no_pair_is_missed(self, target.moves, firsts, seconds)
+    proof products_of_two_are_pairs(self, target)
     return none
   }
 
-  proof recipe_spec.recipe_for_inverse(shortcuts.given, undoing.moves, undone.moves)
+  proof recipe_spec.recipe_for_inverse(@shortcuts.given, undoing.moves, undone.moves)
   undoing.inverse()
-}
-
-// The target is u v⁻¹, for two factors that the shortcuts can name.
-pub spec fn Pairs.has_pair(self, target: [Move<Int>], shortcuts: Shortcuts) -> Bool {
-  opaque
-
-  any u in @factors.words {
-    any v in @factors.words {
-      shortcuts.covers(u) and shortcuts.covers(v) and reduced(u.moves + inverted(v.moves)) == target
-    }
-  }
 }
 
 // The words that start like the target, and those that start like its inverse, as far as one move
@@ -100,45 +93,45 @@ fn Pairs.candidates(self, target: Word<Int>, undone: Word<Int>) -> (Span, Span) 
 }
 
 // Looks for a recipe u v⁻¹ for the inverse of `undone`, with u in the span.
-fn Pairs.search(self, span: Span, undone: Word<Int>, shortcuts: Shortcuts) -> Word<Int>? {
+fn Pairs.search(self, span: Span, undone: Word<Int>) -> Word<Int>? {
   proved require span.start <= span.end <= @factors.words.size
   claim never panics
   claim terminates
   claim if result is some(recipe) {
-    is_recipe(shortcuts.given, recipe.moves, inverted(undone.moves)) and recipe.moves.size <= 2
+    is_recipe(@shortcuts.given, recipe.moves, inverted(undone.moves)) and recipe.moves.size <= 2
   } else {
-    every at in span.start..span.end { not @has_partner(at, undone.moves, shortcuts) }
+    every at in span.start..span.end { not @has_partner(at, undone.moves) }
   }
 
   undoing = Fingerprint.of(undone)
   for at in span.start..span.end {
-    invariant every tried in span.start..at { not @has_partner(tried, undone.moves, shortcuts) }
+    invariant every tried in span.start..at { not @has_partner(tried, undone.moves) }
 
-    proof partner_has_digest(self, at, undone.moves, shortcuts)
+    proof partner_has_digest(self, at, undone.moves)
 
     // This rules out nearly every word that has no partner, without reading its moves.
     if not @digests.has(undoing.times(@fingerprints[at]).digest()) { continue }
-    if recipe_from(@factors.words[at], undone, shortcuts) is some(recipe) { return recipe }
+    if @recipe_from(@factors.words[at], undone) is some(recipe) { return recipe }
   }
 
   none
 }
 
 // Returns the recipe u v⁻¹ for the inverse of `undone`, if there's a v for this u.
-fn recipe_from(u: Word<Int>, undone: Word<Int>, shortcuts: Shortcuts) -> Word<Int>? {
+fn Pairs.recipe_from(self, u: Word<Int>, undone: Word<Int>) -> Word<Int>? {
   claim never panics
   claim terminates
   claim if result is some(recipe) {
-    is_recipe(shortcuts.given, recipe.moves, inverted(undone.moves)) and recipe.moves.size <= 2
+    is_recipe(@shortcuts.given, recipe.moves, inverted(undone.moves)) and recipe.moves.size <= 2
   } else {
-    every v: Word<Int> { not are_partners(u, v, undone.moves, shortcuts) }
+    every v: Word<Int> { not @are_partners(u, v, undone.moves) }
   }
 
   v = undone.times(u)
-  (first, second) = (try shortcuts.recipe_for(u), try shortcuts.recipe_for(v))
-  proof recipe_spec.recipe_for_inverse(shortcuts.given, second.moves, v.moves)
+  (first, second) = (try @shortcuts.recipe_for(u), try @shortcuts.recipe_for(v))
+  proof recipe_spec.recipe_for_inverse(@shortcuts.given, second.moves, v.moves)
   proof recipe_spec.recipe_for_product(
-    shortcuts.given,
+    @shortcuts.given,
     first.moves,
     u.moves,
     inverted(second.moves),

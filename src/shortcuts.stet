@@ -58,6 +58,16 @@ pub fn Shortcuts.recipe_for(self, target: Word<Int>) -> Word<Int>? {
   Word<Int>.single(undone).inverse()
 }
 
+// Returns the given words, without those that are empty or repeat an earlier one or its inverse.
+pub fn Shortcuts.distinct_words(self) -> List<Word<Int>> {
+  claim never panics
+  claim every position, word in @given {
+    if @is_first(position) { result.has(word) }
+  }
+
+  @positions.keys()
+}
+
 pub spec fn Shortcuts.is_first(self, position: Int) -> Bool {
   @given.get(position) is some(word) and @positions.get(word) is some(first) and first == position
 }

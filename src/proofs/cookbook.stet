@@ -222,75 +222,3 @@ proof fn round_trips_are_recipes(book: Cookbook, target: Word<Int>) {
     }
   }
 }
-
-// Each word has a shortcut, and it and its inverse can be half of a pair, unless they're empty.
-spec fn are_indexed(given: [Word<Int>], shortcuts: Shortcuts, pairs: Pairs) -> Bool {
-  opaque
-
-  every word in given {
-    shortcuts.covers(word)
-      and (word.moves.size == 0 or (pairs.has(word.moves) and pairs.has(inverted(word.moves))))
-  }
-}
-
-proof fn petals_index_all(
-  given: [Word<Int>],
-  petals: [Word<Int>],
-  shortcuts: Shortcuts,
-  pairs: Pairs,
-) {
-  require every word in given { shortcuts.covers(word) and is_covered(petals, word) }
-  require every petal in petals {
-    petal.moves.size == 0 or (pairs.has(petal.moves) and pairs.has(inverted(petal.moves)))
-  }
-
-  claim are_indexed(given, shortcuts, pairs)
-
-  prove every petal in petals { inverted(inverted(petal.moves)) == petal.moves } by {
-    reduction.inverted_twice(petal.moves)
-  }
-}
-
-proof fn image_is_indexed(given: [Word<Int>], shortcuts: Shortcuts, pairs: Pairs, move: Move<Int>) {
-  require are_indexed(given, shortcuts, pairs), 0 <= move.symbol() < given.size
-
-  spec moves = image(given, move)
-  claim reduction.is_reduced(moves) and (moves.size == 0 or pairs.has(moves))
-  claim every word: Word<Int> {
-    if word.moves == moves { shortcuts.covers(word) }
-  }
-
-  reduction.inverted_twice(given[move.symbol()].moves)
-}
-
-proof fn products_of_two_are_found(
-  given: [Word<Int>],
-  shortcuts: Shortcuts,
-  pairs: Pairs,
-  target: Word<Int>,
-) {
-  require are_indexed(given, shortcuts, pairs)
-
-  spec is_found = shortcuts.covers(target) or pairs.has_pair(target.moves, shortcuts)
-  claim if is_product_of_two(given, target.moves) { has_recipe(given, target.moves) and is_found }
-
-  prove every recipe: Recipe {
-    if recipe.moves.size == 2 and is_recipe(given, recipe.moves, target.moves) { is_found }
-  } by {
-    (first, second) = (recipe.moves[0], recipe.moves[1])
-    (u, v) = (image(given, first), image(given, second.inverse()))
-    image_is_indexed(given, shortcuts, pairs, first)
-    image_is_indexed(given, shortcuts, pairs, second)
-    image_is_indexed(given, shortcuts, pairs, second.inverse())
-
-    prove reduced(u + inverted(v)) == target.moves by {
-      recipe_spec.substituted_pair(given, recipe.moves)
-    }
-
-    // If either word is empty, the target is the other one.
-    prove u.size > 0 and v.size > 0 by {
-      reduction.reduced_stays(u)
-      reduction.reduced_stays(inverted(v))
-    }
-  }
-}

@@ -2,27 +2,97 @@
 
 part of pairs
 
-spec fn are_partners(
-  u: Word<Int>,
-  v: Word<Int>,
-  undone: [Move<Int>],
-  shortcuts: Shortcuts,
-) -> Bool {
+// Each given word has a shortcut, and it and its inverse are factors, unless they're empty.
+spec fn are_indexed(shortcuts: Shortcuts, sorted: Factors) -> Bool {
   opaque
 
-  shortcuts.covers(u) and shortcuts.covers(v) and reduced(undone + u.moves) == v.moves
+  every word in shortcuts.given {
+    shortcuts.covers(word)
+      and (word.moves.size == 0 or (sorted.has(word.moves) and sorted.has(inverted(word.moves))))
+  }
 }
 
-spec fn Pairs.has_partner(self, at: Int, undone: [Move<Int>], shortcuts: Shortcuts) -> Bool {
+proof fn distinct_words_are_enough(shortcuts: Shortcuts, sorted: Factors) {
+  require every word in shortcuts.given { shortcuts.covers(word) }
+  require every position, word in shortcuts.given {
+    if shortcuts.is_first(position) { sorted.has(word.moves) and sorted.has(inverted(word.moves)) }
+  }
+
+  claim are_indexed(shortcuts, sorted)
+
+  prove every word in shortcuts.given { inverted(inverted(word.moves)) == word.moves } by {
+    reduction.inverted_twice(word.moves)
+  }
+}
+
+proof fn image_is_indexed(index: Pairs, move: Move<Int>) {
+  spec given = index.shortcuts.given
+
+  require 0 <= move.symbol() < given.size
+
+  spec moves = image(given, move)
+  claim is_reduced(moves) and (moves.size == 0 or index.factors.has(moves))
+  claim every word: Word<Int> {
+    if word.moves == moves { index.shortcuts.covers(word) }
+  }
+
+  reduction.inverted_twice(given[move.symbol()].moves)
+}
+
+// The target is u v⁻¹, for two factors that the shortcuts can name.
+spec fn Pairs.has_pair(self, target: [Move<Int>]) -> Bool {
   opaque
 
-  @factors.words.get(at) is some(u)
-    and any v in @factors.words { are_partners(u, v, undone, shortcuts) }
+  any u in @factors.words {
+    any v in @factors.words {
+      @shortcuts.covers(u)
+        and @shortcuts.covers(v)
+        and reduced(u.moves + inverted(v.moves)) == target
+    }
+  }
 }
 
-proof fn partner_has_digest(index: Pairs, at: Int, undone: [Move<Int>], shortcuts: Shortcuts) {
+proof fn products_of_two_are_pairs(index: Pairs, target: Word<Int>) {
+  spec given = index.shortcuts.given
+  spec is_found = index.shortcuts.covers(target) or index.has_pair(target.moves)
+  claim if is_product_of_two(given, target.moves) { is_found }
+
+  prove every recipe: Recipe {
+    if recipe.moves.size == 2 and is_recipe(given, recipe.moves, target.moves) { is_found }
+  } by {
+    (first, second) = (recipe.moves[0], recipe.moves[1])
+    (u, v) = (image(given, first), image(given, second.inverse()))
+    image_is_indexed(index, first)
+    image_is_indexed(index, second)
+    image_is_indexed(index, second.inverse())
+
+    prove reduced(u + inverted(v)) == target.moves by {
+      recipe_spec.substituted_pair(given, recipe.moves)
+    }
+
+    // If either word is empty, the target is the other one.
+    prove u.size > 0 and v.size > 0 by {
+      reduction.reduced_stays(u)
+      reduction.reduced_stays(inverted(v))
+    }
+  }
+}
+
+spec fn Pairs.are_partners(self, u: Word<Int>, v: Word<Int>, undone: [Move<Int>]) -> Bool {
+  opaque
+
+  @shortcuts.covers(u) and @shortcuts.covers(v) and reduced(undone + u.moves) == v.moves
+}
+
+spec fn Pairs.has_partner(self, at: Int, undone: [Move<Int>]) -> Bool {
+  opaque
+
+  @factors.words.get(at) is some(u) and any v in @factors.words { @are_partners(u, v, undone) }
+}
+
+proof fn partner_has_digest(index: Pairs, at: Int, undone: [Move<Int>]) {
   require 0 <= at < index.factors.words.size
-  claim if index.has_partner(at, undone, shortcuts) {
+  claim if index.has_partner(at, undone) {
     index.digests.has(fingerprint_of(undone).times(index.fingerprints[at]).digest())
   }
 
@@ -95,35 +165,29 @@ proof fn one_word_reaches(u: [Move<Int>], v: [Move<Int>], depth: Size, other_dep
   if depth > head.size { prove inverted(tail) == v[..v.size - count] }
 }
 
-proof fn no_pair_is_missed(
-  index: Pairs,
-  shortcuts: Shortcuts,
-  target: [Move<Int>],
-  firsts: Span,
-  seconds: Span,
-) {
+proof fn no_pair_is_missed(index: Pairs, target: [Move<Int>], firsts: Span, seconds: Span) {
   spec undone = inverted(target)
 
   require index.factors.is_span_of(firsts, target), index.factors.is_span_of(seconds, undone)
   require firsts.depth + seconds.depth == target.size + 1
-  require every at in firsts.start..firsts.end { not index.has_partner(at, undone, shortcuts) }
-  require every at in seconds.start..seconds.end { not index.has_partner(at, target, shortcuts) }
+  require every at in firsts.start..firsts.end { not index.has_partner(at, undone) }
+  require every at in seconds.start..seconds.end { not index.has_partner(at, target) }
 
-  claim not index.has_pair(target, shortcuts)
+  claim not index.has_pair(target)
 
   prove every i, u in index.factors.words {
     every j, v in index.factors.words {
-      if shortcuts.covers(u) and shortcuts.covers(v) {
+      if index.shortcuts.covers(u) and index.shortcuts.covers(v) {
         reduced(u.moves + inverted(v.moves)) != target
       }
     }
   } by {
-    prove index.has_partner(i, undone, shortcuts) by {
+    prove index.has_partner(i, undone) by {
       reduction.inverted_twice(target)
       partner_is_forced(u.moves, v.moves, undone)
     }
 
-    prove index.has_partner(j, target, shortcuts) by {
+    prove index.has_partner(j, target) by {
       inverse_swaps(u.moves, v.moves)
       partner_is_forced(v.moves, u.moves, target)
     }
