@@ -4,10 +4,10 @@
 part proofs/fingerprint
 
 import splitmix
-import ./reduction { Move, reduced }
+import ./reduction { Move, inverted, reduced }
 import ./word { Word }
 
-// The matrix whose rows are (a, b) and (c, d).
+// The matrix whose rows are (a, b) and (c, d). For any word, its determinant ad - bc is 1.
 pub data Fingerprint { a: u64, b: u64, c: u64, d: u64 }
 
 const identity = Fingerprint { a: 1, b: 0, c: 0, d: 1 }
@@ -34,15 +34,25 @@ pub fn Fingerprint.times(self, other: Fingerprint) -> Fingerprint {
   }
 }
 
-// A smaller hash to look up, which can't be multiplied.
+// Returns the fingerprint of the word's inverse. With a determinant of 1, that takes no division.
+pub fn Fingerprint.inverse(self) -> Fingerprint {
+  Fingerprint { a: @d, b: 0 -% @b, c: 0 -% @c, d: @a }
+}
+
+// A smaller hash to look up, which can't be multiplied. It leaves out d, which would add little,
+// since ad = 1 + bc fixes d if a is odd, and usually all but its top few bits if a is even.
 pub fn Fingerprint.digest(self) -> u64 { @a ^ splitmix.mix(@b ^ splitmix.mix(@c)) }
 
+// A symbol's matrix is the product of two shears, with rows (1, x), (0, 1) and (1, 0), (y, 1). So
+// its determinant is 1, whatever x and y are. One shear wouldn't do, since shears in one direction
+// commute, and the order of a word's moves would be lost.
 fn of_move(move: Move<Int>) -> Fingerprint {
   x = splitmix.mix(u64.wrap(move.symbol()) +% splitmix.increment)
   y = splitmix.mix(x)
+  sheared = Fingerprint { a: 1 +% x *% y, b: x, c: y, d: 1 }
   match move {
-    :forward(_) => Fingerprint { a: 1 +% x *% y, b: x, c: y, d: 1 }
-    :backward(_) => Fingerprint { a: 1, b: 0 -% x, c: 0 -% y, d: 1 +% x *% y }
+    :forward(_) => sheared
+    :backward(_) => sheared.inverse()
   }
 }
 
