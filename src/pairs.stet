@@ -1,8 +1,9 @@
 // Finds the recipe of a target that's a product of two given words, without any working.
 //
-// If the target is u v⁻¹, it's a start of u followed by an end of v⁻¹, however much has cancelled.
-// So take any one of its moves. Either u has all the moves up to that one, or v⁻¹ has all those
-// from it on. Only such words are tried, and each leaves just one word that could be its partner.
+// If the target is u v, it's a start of u followed by an end of v, however much has cancelled. So
+// take any one of its moves. Either u starts with all the moves up to that one, or v ends with all
+// those from it on. Only such words are tried, and each leaves just one word that could be its
+// partner.
 
 part proofs/pairs
 
@@ -21,7 +22,9 @@ pub type Pairs {
   fingerprints: List<Fingerprint>,
   digests: Set<u64>,
 }
+  // Any given word or its inverse can be half of a pair.
   claim are_indexed(@shortcuts, @factors)
+  // A word whose digest is missing is no factor.
   claim @fingerprints.size == @factors.words.size and every at, word in @factors.words {
     @fingerprints[at] == fingerprint_of(word.moves) and @digests.has(@fingerprints[at].digest())
   }
@@ -50,94 +53,89 @@ pub fn Pairs.recipe_for(self, target: Word<Int>) -> Word<Int>? {
   }
 
   if target.is_empty() { return Word<Int>.empty() }
-  undone = target.inverse()
-  (firsts, seconds) = @candidates(target, undone)
-  if @search(firsts, undone) is some(recipe) {
+  inverse = target.inverse()
+  (starts, ends) = @candidates(target, inverse)
+  if @search(starts, target) is some(recipe) { return recipe }
+
+  // Factors are only sorted by how they start, so look for u v by way of its inverse, v⁻¹ u⁻¹.
+  if @search(ends, inverse) is some(recipe) {
+    proof recipe_spec.recipe_for_inverse(@shortcuts.given, recipe.moves, inverse.moves)
     proof reduction.inverted_twice(target.moves)
-    return recipe
+    return recipe.inverse()
   }
 
-  undoing = @search(seconds, target) else {
-    proof no_pair_is_missed(self, target.moves, firsts, seconds)
-    proof products_of_two_are_pairs(self, target)
-    return none
-  }
-
-  proof recipe_spec.recipe_for_inverse(@shortcuts.given, undoing.moves, undone.moves)
-  undoing.inverse()
+  proof no_pair_is_missed(self, target.moves, starts, ends)
+  proof products_of_two_are_pairs(self, target)
+  none
 }
 
 // The words that start like the target, and those that start like its inverse, as far as one move
 // that both reach. Always narrowing the larger span finds the move that leaves about the fewest.
-fn Pairs.candidates(self, target: Word<Int>, undone: Word<Int>) -> (Span, Span) {
-  proved require target.moves.size > 0 and undone.moves.size == target.moves.size
+fn Pairs.candidates(self, target: Word<Int>, inverse: Word<Int>) -> (Span, Span) {
+  proved require target.moves.size > 0 and inverse.moves.size == target.moves.size
   claim never panics
   claim terminates
-  claim @factors.is_span_of(result.0, target.moves) and @factors.is_span_of(result.1, undone.moves)
+  claim @factors.is_span_of(result.0, target.moves) and @factors.is_span_of(result.1, inverse.moves)
   claim result.0.depth + result.1.depth == target.moves.size + 1
 
-  var firsts = @factors.narrowed(@factors.all(), target)
-  var seconds = @factors.narrowed(@factors.all(), undone)
-  while firsts.depth + seconds.depth <= target.size() {
-    invariant firsts.depth >= 1 and seconds.depth >= 1
-    decreases target.moves.size + 1 - firsts.depth - seconds.depth
+  var starts = @factors.narrowed(@factors.all(), target)
+  var ends = @factors.narrowed(@factors.all(), inverse)
+  while starts.depth + ends.depth <= target.size() {
+    invariant starts.depth >= 1 and ends.depth >= 1
+    decreases target.moves.size + 1 - starts.depth - ends.depth
 
-    if firsts.size() >= seconds.size() {
-      firsts = @factors.narrowed(firsts, target)
+    if starts.size() >= ends.size() {
+      starts = @factors.narrowed(starts, target)
     } else {
-      seconds = @factors.narrowed(seconds, undone)
+      ends = @factors.narrowed(ends, inverse)
     }
   }
 
-  (firsts, seconds)
+  (starts, ends)
 }
 
-// Looks for a recipe u v⁻¹ for the inverse of `undone`, with u in the span.
-fn Pairs.search(self, span: Span, undone: Word<Int>) -> Word<Int>? {
+// Looks for a pair that gives the target, and whose first word is in the span.
+fn Pairs.search(self, span: Span, target: Word<Int>) -> Word<Int>? {
   proved require span.start <= span.end <= @factors.words.size
   claim never panics
   claim terminates
   claim if result is some(recipe) {
-    is_recipe(@shortcuts.given, recipe.moves, inverted(undone.moves)) and recipe.moves.size <= 2
+    is_recipe(@shortcuts.given, recipe.moves, target.moves) and recipe.moves.size <= 2
   } else {
-    every at in span.start..span.end { not @has_partner(at, undone.moves) }
+    every at in span.start..span.end { not @has_partner(at, target.moves) }
   }
 
-  undoing = Fingerprint.of(undone)
+  of_target = Fingerprint.of(target)
   for at in span.start..span.end {
-    invariant every tried in span.start..at { not @has_partner(tried, undone.moves) }
+    invariant every tried in span.start..at { not @has_partner(tried, target.moves) }
 
-    proof partner_has_digest(self, at, undone.moves)
+    proof partner_has_digest(self, at, target.moves)
 
     // This rules out nearly every word that has no partner, without reading its moves.
-    if not @digests.has(undoing.times(@fingerprints[at]).digest()) { continue }
-    if @recipe_from(@factors.words[at], undone) is some(recipe) { return recipe }
+    of_partner = @fingerprints[at].inverse().times(of_target)
+    if not @digests.has(of_partner.digest()) { continue }
+    if @recipe_from(@factors.words[at], target) is some(recipe) { return recipe }
   }
 
   none
 }
 
-// Returns the recipe u v⁻¹ for the inverse of `undone`, if there's a v for this u.
-fn Pairs.recipe_from(self, u: Word<Int>, undone: Word<Int>) -> Word<Int>? {
+// Returns the target's recipe as this word and then a second, if the second has a shortcut.
+fn Pairs.recipe_from(self, first: Word<Int>, target: Word<Int>) -> Word<Int>? {
   claim never panics
   claim terminates
   claim if result is some(recipe) {
-    is_recipe(@shortcuts.given, recipe.moves, inverted(undone.moves)) and recipe.moves.size <= 2
+    is_recipe(@shortcuts.given, recipe.moves, target.moves) and recipe.moves.size <= 2
   } else {
-    every v: Word<Int> { not @are_partners(u, v, undone.moves) }
+    every word: Word<Int> { not @are_partners(first, word, target.moves) }
   }
 
-  v = undone.times(u)
-  (first, second) = (try @shortcuts.recipe_for(u), try @shortcuts.recipe_for(v))
-  proof recipe_spec.recipe_for_inverse(@shortcuts.given, second.moves, v.moves)
+  second = first.inverse().times(target)
+  (head, tail) = (try @shortcuts.recipe_for(first), try @shortcuts.recipe_for(second))
   proof recipe_spec.recipe_for_product(
-    @shortcuts.given,
-    first.moves,
-    u.moves,
-    inverted(second.moves),
-    inverted(v.moves),
+    @shortcuts.given, head.moves, first.moves, tail.moves, second.moves,
   )
-  proof partner_is_forced(u.moves, v.moves, undone.moves)
-  proof product_keeps_ends(first.moves, inverted(second.moves))
-  first.times(second.inverse())
+  proof partner_is_forced(first.moves, second.moves, target.moves)
+  proof product_keeps_ends(head.moves, tail.moves)
+  head.times(tail)
 }
