@@ -7,6 +7,7 @@ import ./diagram { Diagram, between }
 import ./flower { center }
 import ./lists { list_limit }
 import ./pairs { Pairs }
+import ./petals { are_among, is_covered, without_repeats }
 import ./pieces { Piece, PieceTable }
 import ./recipe_limit { RecipeTooLong, within_limit, work_out }
 import ./recipe_spec {
@@ -45,8 +46,8 @@ pub fn Cookbook.of(given: [Word<Int>]) -> Cookbook {
   claim result.given == given
 
   shortcuts = Shortcuts.of(given)
-  (petals, repeats) = without_repeats(given, shortcuts)
-  folded = sliding.fold(Diagram.of(petals))
+  (kept, repeats) = without_repeats(given, shortcuts)
+  folded = sliding.fold(Diagram.of(kept.words))
   map = Atlas.of(folded.arcs)
   loops = closed_loops(folded)
   proof atlas_is_sound(map, folded)
@@ -74,36 +75,6 @@ pub fn Cookbook.of(given: [Word<Int>]) -> Cookbook {
     petals: folded.given,
     routes: folded.routes,
   }
-}
-
-// Empties each repeat, so that it gets no petal and no recipe names it. It also returns a relation
-// for each word that's then empty.
-fn without_repeats(given: [Word<Int>], shortcuts: Shortcuts) -> (List<Word<Int>>, List<Word<Int>>) {
-  proved require shortcuts.given == given
-  claim never panics
-  claim are_among(result.0, given) and every word in given { is_covered(result.0, word) }
-  claim every relation in result.1 { is_relation(given, relation.moves) }
-  claim result.1.size > 0 or every petal in result.0 { petal.moves.size > 0 }
-
-  var petals = List<Word<Int>>(), repeats = List<Word<Int>>()
-  for position, word in given {
-    invariant petals.size == position and every at, petal in petals {
-      if petal.moves.size > 0 {
-        petal.moves == given[at].moves
-      } else {
-        repeats.size > 0 and shortcuts.covers(given[at]) and not shortcuts.is_first(at)
-      }
-    }
-
-    if shortcuts.relation_at(position, word) is some(relation) {
-      repeats.push(relation)
-      petals.push(Word.empty())
-    } else {
-      petals.push(word)
-    }
-  }
-
-  (petals, repeats)
 }
 
 fn closed_loops(folded: Diagram) -> List<Piece> {

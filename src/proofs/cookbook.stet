@@ -2,20 +2,6 @@
 
 part of cookbook
 
-// Each petal is the given word at its position, or is empty.
-spec fn are_among(petals: [Word<Int>], given: [Word<Int>]) -> Bool {
-  petals.size == given.size and every position, petal in petals {
-    petal.moves.size == 0 or petal.moves == given[position].moves
-  }
-}
-
-// The word is empty, or is a petal or the inverse of one.
-spec fn is_covered(petals: [Word<Int>], word: Word<Int>) -> Bool {
-  word.moves.size == 0 or any petal in petals {
-    petal.moves == word.moves or petal.moves == inverted(word.moves)
-  }
-}
-
 spec fn is_on_route(map: Atlas, petals: [Word<Int>], routes: [List<Move<Int>>]) -> Bool {
   opaque
 
