@@ -1,44 +1,27 @@
-// Finds recipes and relations for words whose symbols have been numbered.
+// Prepares words whose symbols have been numbered, and chooses how each recipe is found.
 
-part proofs/cookbook
-
-import ./atlas { Atlas, Reading, Trip }
-import ./diagram { Diagram, between }
-import ./flower { center }
-import ./lists { list_limit }
 import ./pairs { Pairs }
-import ./petals { are_among, is_covered, without_repeats }
-import ./pieces { Piece, PieceTable }
+import ./petals { without_repeats }
+import ./recipe_graph { RecipeGraph }
 import ./recipe_limit { RecipeTooLong, within_limit, work_out }
-import ./recipe_spec {
-  Recipe, builds, has_recipe, has_relation, is_product_of_two, is_recipe, is_relation, substituted,
-}
-import ./reduction { Move, inverted, reduced }
+import ./recipe_spec { has_recipe, has_relation, is_product_of_two, is_recipe, is_relation }
 import ./shortcuts { Shortcuts }
-import ./sliding
 import ./word { Word }
 
 pub type Cookbook {
   pairs: Pairs,
-  atlas: Atlas,
-  table: PieceTable,
+  graph: RecipeGraph,
   // A relation for each word that's empty or a repeat.
   repeats: List<Word<Int>>,
-  // A relation for each loop that folding closed up.
-  loops: List<Piece>,
   pub readonly rank: Int,
   pub readonly given: ProofOnly<List<Word<Int>>>,
-  petals: ProofOnly<List<Word<Int>>>,
-  routes: ProofOnly<List<List<Move<Int>>>>,
 }
-  claim @pairs.shortcuts.given == @given and are_among(@petals, @given)
-  claim every _, step in @atlas.steps { @table.holds(step.piece) }
-  claim is_on_route(@atlas, @petals, @routes)
-  claim reads_all(Reading { atlas: @atlas, is_exact: false }, @given)
+  // Every part is for the same words.
+  claim @pairs.shortcuts.given == @given and @graph.given == @given
   claim every relation in @repeats { is_relation(@given, relation.moves) }
-  claim every piece in @loops { @table.holds(piece) and relates(@given, piece) }
-  claim has_relation(@given) == (@repeats.size + @loops.size > 0)
-  claim @rank == @given.size - @repeats.size - @loops.size
+  // If the words have any relation, a repeat or a loop shows one.
+  claim has_relation(@given) == (@repeats.size + @graph.loops.size > 0)
+  claim @rank == @given.size - @repeats.size - @graph.loops.size
 
 pub fn Cookbook.of(given: [Word<Int>]) -> Cookbook {
   claim never panics
@@ -47,46 +30,13 @@ pub fn Cookbook.of(given: [Word<Int>]) -> Cookbook {
 
   shortcuts = Shortcuts.of(given)
   (kept, repeats) = without_repeats(given, shortcuts)
-  folded = sliding.fold(Diagram.of(kept.words))
-  map = Atlas.of(folded.arcs)
-  loops = closed_loops(folded)
-  proof atlas_is_sound(map, folded)
-  proof atlas_is_complete(Reading { atlas: map, is_exact: false }, folded, given)
-  proof loops_are_relations(folded, given)
-  prove has_relation(given) == (repeats.size + loops.size > 0) by {
-    if loops.size > 0 {
-      prove relates(given, loops[0])
-    } else if repeats.size == 0 {
-      // Nothing was left out, so the atlas reads every recipe back from what it builds.
-      atlas_is_complete(Reading { atlas: map, is_exact: true }, folded, given)
-      exact_reading_rules_out_relations(Reading { atlas: map, is_exact: true }, given)
-    }
-  }
-
-  rank = given.size - repeats.size - loops.size
-  Cookbook {
-    pairs: Pairs.of(shortcuts),
-    atlas: map,
-    table: folded.table,
-    repeats,
-    loops,
-    rank,
-    given: proof_only(given),
-    petals: folded.given,
-    routes: folded.routes,
-  }
+  graph = RecipeGraph.of(kept)
+  pairs = Pairs.of(shortcuts)
+  rank = given.size - repeats.size - graph.loops.size
+  Cookbook { pairs, graph, repeats, rank, given: proof_only(given) }
 }
 
-fn closed_loops(folded: Diagram) -> List<Piece> {
-  claim every piece in result {
-    any arc in folded.arcs { arc.role is :relation and identical(arc.piece, piece) }
-  }
-
-  claim result.size > 0 or every arc in folded.arcs { arc.role is not :relation }
-
-  folded.arcs.filter(arc => arc.role is :relation).map(arc => arc.piece)
-}
-
+// Tries for a recipe of one move, and then of two, before it works one out from the graph's pieces.
 pub fn Cookbook.recipe_for(self, target: Word<Int>, max_size: Size) -> Word<Int>?
     fails RecipeTooLong {
   claim never panics
@@ -101,14 +51,13 @@ pub fn Cookbook.recipe_for(self, target: Word<Int>, max_size: Size) -> Word<Int>
   }
 
   proof recipe_spec.products_of_two_have_recipes(@given, target.moves)
-  proof round_trips_are_recipes(self, target)
   if @pairs.shortcuts.recipe_for(target) is some(recipe) { return within_limit(recipe, max_size) }
 
-  // This comes first, so that no pair is searched for if the target can't be built.
-  parts = try @atlas.round_trip(target.moves)
+  // The pieces are looked up now, so that no pair is searched for if the target can't be built.
+  parts = try @graph.pieces_for(target)
   if @pairs.recipe_for(target) is some(recipe) { return within_limit(recipe, max_size) }
 
-  work_out(@table, parts, max_size)
+  work_out(@graph.table, parts, max_size)
 }
 
 pub fn Cookbook.relation(self, max_size: Size) -> Word<Int>? fails RecipeTooLong {
@@ -124,6 +73,6 @@ pub fn Cookbook.relation(self, max_size: Size) -> Word<Int>? fails RecipeTooLong
     return within_limit(shortest, max_size)
   }
 
-  easiest = try @loops.min_by(piece => @table.working(piece))
-  work_out(@table, [easiest], max_size)
+  easiest = try @graph.loops.min_by(piece => @graph.table.working(piece))
+  work_out(@graph.table, [easiest], max_size)
 }

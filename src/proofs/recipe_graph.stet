@@ -1,6 +1,6 @@
-// Why a folded diagram's atlas has just the right recipes.
+// Why a folded diagram's atlas has just the right recipes, and its loops are relations.
 
-part of cookbook
+part of recipe_graph
 
 spec fn is_on_route(map: Atlas, petals: [Word<Int>], routes: [List<Move<Int>>]) -> Bool {
   opaque
@@ -165,7 +165,7 @@ proof fn built_from_petals(
 }
 
 // Once it's cancelled, it's a relation.
-spec fn relates(given: [Word<Int>], piece: Piece) -> Bool {
+pub spec fn relates(given: [Word<Int>], piece: Piece) -> Bool {
   opaque
 
   is_relation(given, reduced(piece.moves))
@@ -183,24 +183,36 @@ proof fn loops_are_relations(folded: Diagram, given: [Word<Int>]) {
   }
 }
 
-proof fn round_trips_are_recipes(book: Cookbook, target: Word<Int>) {
-  claim if book.atlas.trip(center, target.moves) is some(trip) and trip.to == center {
-    is_recipe(book.given, reduced(trip.recipe), target.moves)
-      and has_recipe(book.given, target.moves)
+// If nothing was left out and no loop closed, the atlas reads every recipe back from what it
+// builds.
+proof fn no_relation_is_missed(map: Atlas, folded: Diagram, kept: Petals) {
+  require is_atlas_of(map, folded), folded.given == kept.words, folded.added == kept.words.size
+  claim if kept.has_every_word() and (every arc in folded.arcs { arc.role is not :relation }) {
+    not has_relation(kept.given)
+  } by {
+    atlas_is_complete(Reading { atlas: map, is_exact: true }, folded, kept.given)
+    exact_reading_rules_out_relations(Reading { atlas: map, is_exact: true }, kept.given)
+  }
+}
+
+proof fn round_trips_are_recipes(graph: RecipeGraph, target: Word<Int>) {
+  claim if graph.atlas.trip(center, target.moves) is some(trip) and trip.to == center {
+    is_recipe(graph.given, reduced(trip.recipe), target.moves)
+      and has_recipe(graph.given, target.moves)
   } else {
-    not has_recipe(book.given, target.moves)
+    not has_recipe(graph.given, target.moves)
   }
 
-  if book.atlas.trip(center, target.moves) is some(found) and found.to == center {
-    trip_is_on_route(book.atlas, book.petals, book.routes, target.moves, found)
-    built_from_petals(book.petals, book.given, found.recipe, target.moves)
+  if graph.atlas.trip(center, target.moves) is some(found) and found.to == center {
+    trip_is_on_route(graph.atlas, graph.petals, graph.routes, target.moves, found)
+    built_from_petals(graph.petals, graph.given, found.recipe, target.moves)
     reduction.reduced_stays(target.moves)
   } else {
-    prove every recipe: Recipe { not is_recipe(book.given, recipe.moves, target.moves) } by {
-      if is_recipe(book.given, recipe.moves, target.moves) {
+    prove every recipe: Recipe { not is_recipe(graph.given, recipe.moves, target.moves) } by {
+      if is_recipe(graph.given, recipe.moves, target.moves) {
         target_is_read_back(
-          Reading { atlas: book.atlas, is_exact: false },
-          book.given,
+          Reading { atlas: graph.atlas, is_exact: false },
+          graph.given,
           recipe.moves,
           target.moves,
         )
