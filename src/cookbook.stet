@@ -1,5 +1,7 @@
 // Prepares words whose symbols have been numbered, and chooses how each recipe is found.
 
+part relations
+
 import ./pairs { Pairs }
 import ./petals { without_repeats }
 import ./recipe_graph { RecipeGraph }
@@ -13,15 +15,14 @@ pub type Cookbook {
   graph: RecipeGraph,
   // A relation for each word that's empty or a repeat.
   repeats: List<Word<Int>>,
-  pub readonly rank: Int,
+  word_count: Size,
   pub readonly given: ProofOnly<List<Word<Int>>>,
 }
   // Every part is for the same words.
-  claim @pairs.shortcuts.given == @given and @graph.given == @given
+  claim @pairs.shortcuts.given == @given and @graph.given == @given and @word_count == @given.size
   claim every relation in @repeats { is_relation(@given, relation.moves) }
   // If the words have any relation, a repeat or a loop shows one.
   claim has_relation(@given) == (@repeats.size + @graph.loops.size > 0)
-  claim @rank == @given.size - @repeats.size - @graph.loops.size
 
 pub fn Cookbook.of(given: [Word<Int>]) -> Cookbook {
   claim never panics
@@ -32,8 +33,7 @@ pub fn Cookbook.of(given: [Word<Int>]) -> Cookbook {
   (kept, repeats) = without_repeats(given, shortcuts)
   graph = RecipeGraph.of(kept)
   pairs = Pairs.of(shortcuts)
-  rank = given.size - repeats.size - graph.loops.size
-  Cookbook { pairs, graph, repeats, rank, given: proof_only(given) }
+  Cookbook { pairs, graph, repeats, word_count: given.size, given: proof_only(given) }
 }
 
 // Tries for a recipe of one move, and then of two, before it works one out from the graph's pieces.
@@ -58,21 +58,4 @@ pub fn Cookbook.recipe_for(self, target: Word<Int>, max_size: Size) -> Word<Int>
   if @pairs.recipe_for(target) is some(recipe) { return within_limit(recipe, max_size) }
 
   work_out(@graph.table, parts, max_size)
-}
-
-pub fn Cookbook.relation(self, max_size: Size) -> Word<Int>? fails RecipeTooLong {
-  claim never panics
-  claim terminates
-  claim if succeeds and result is some(found) {
-    is_relation(@given, found.moves) and found.moves.size <= max_size
-  }
-
-  claim (succeeds and result is none) == not has_relation(@given)
-
-  if @repeats.min_by(relation => relation.size()) is some(shortest) {
-    return within_limit(shortest, max_size)
-  }
-
-  easiest = try @graph.loops.min_by(piece => @graph.table.working(piece))
-  work_out(@graph.table, [easiest], max_size)
 }

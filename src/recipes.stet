@@ -63,7 +63,7 @@ pub fn Recipes.rank(self) -> Int {
   claim result <= @given.size and (result == @given.size) == not has_relation(@given)
 
   proof alphabet.same_relations(@letters, @given, @cookbook.given)
-  @cookbook.rank
+  @cookbook.rank()
 }
 
 // Returns a recipe for the empty word that isn't itself empty. If there's none, no target has two
