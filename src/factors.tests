@@ -1,14 +1,8 @@
-// There are few symbols, so that words often start alike.
-fn word_of(drawn: [(Bool, Bool)]) -> Word<Int> {
-  Word<Int>.of(drawn.map(((is_forward, is_first)) => {
-    symbol = if is_first { 0 } else { 1 }
-    if is_forward { Move<Int>.forward(symbol) } else { Move<Int>.backward(symbol) }
-  }))
-}
+import ./drawing { DrawnMove, word_of }
 
 test "a span has just the factors that start like the word" (
-  drawn: List<List<(Bool, Bool)>>,
-  wanted: List<(Bool, Bool)>,
+  drawn: List<List<DrawnMove>>,
+  wanted: List<DrawnMove>,
 ) {
   (given, word) = (drawn.map(moves => word_of(moves)), word_of(wanted))
   factors = Factors.of(given)

@@ -1,17 +1,7 @@
+import ./drawing { DrawnMove, word_of }
 import ./flower { Flower }
 import ./folding
 import ./word { Word }
-
-type Symbol = Int where 0 <= it < 2
-
-fn word_of(moves: [(Symbol, Bool)]) -> Word<Int> {
-  var word = Word<Int>.empty()
-  for (symbol, is_undone) in moves {
-    word.push(if is_undone { :backward(symbol) } else { :forward(symbol) })
-  }
-
-  word
-}
 
 test "a square and a cube fold to one step and one relation" {
   a = Word<Int>.single(7)
@@ -27,7 +17,7 @@ test "a square and a cube fold to one step and one relation" {
   }
 }
 
-test "it leaves as many steps as the plain fold" (drawn: List<List<(Symbol, Bool)>>) {
+test "it leaves as many steps as the plain fold" (drawn: List<List<DrawnMove>>) {
   given = drawn.map(moves => word_of(moves))
   petals = Flower.of(given)
   groups = folding.fold(petals.vertex_count, petals.edges)
