@@ -13,7 +13,8 @@ fn finds_scrambled_pair() -> Bool {
   }
 
   (recipes, expected) = (Recipes.of([u, v]), symbol(0).times(symbol(1)))
-  recipes.recipe_for(u.times(v)) == expected and recipes.recipe_for(u.times(v), 1 << 56) == expected
+  recipes.recipe_for(u.times(v)) == expected
+    and recipes.recipe_for(u.times(v), Size.largest()) == expected
 }
 
 // Half of the targets are products of two, and half are products of three.

@@ -72,7 +72,7 @@ fn doubles_each_time() -> Bool {
   exact = (1 << 23) - 1
   recipes.recipe_for(symbol(22), exact)?.size() == exact
     and is_too_long(recipes, symbol(22), exact - 1)
-    and is_too_long(recipes, symbol(100), 1 << 56)
+    and is_too_long(recipes, symbol(100), Size.largest())
 }
 
 fn main() {

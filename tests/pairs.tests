@@ -6,8 +6,6 @@ import ./model { Letter }
 import ./notation { word }
 import ./samples { doubling_words, follow, prepare, random_product, random_words, recipe }
 
-const highest = 1 << 56
-
 test "two words that cancel where they meet need a limit of 2" {
   given: List<Text> = ["ab", "Bc"]
   expect recipe(given, "ac", 2) == "0 1"
@@ -39,7 +37,7 @@ test "two words that are scrambled together still have their products" {
 
 test "adding a word doesn't lose a recipe of two moves" {
   given = ["a".repeat(610), "a".repeat(987)]
-  expect recipe(given, "a".repeat(1220), each(1_000_000, highest)) == "0 0"
+  expect recipe(given, "a".repeat(1220), each(1_000_000, Size.largest())) == "0 0"
   expect recipe(given, "A".repeat(1974)) == "1⁻¹ 1⁻¹"
   expect recipe(given, "a".repeat(377)) is some("0⁻¹ 1" | "1 0⁻¹")
   expect recipe(["aa", "aaa"], "aaaa") == "0 0"
@@ -60,7 +58,7 @@ test "a recipe of two moves needs no working, however long that would be" {
   target = given[last].times(given[last - 1])
   expected = Word<Int>.of([:forward(last), :forward(last - 1)])
   expect recipes.recipe_for(target) == expected
-  expect recipes.recipe_for(target, highest) == expected
+  expect recipes.recipe_for(target, Size.largest()) == expected
 }
 
 fn expect_short_recipes(given: [Text]) {
@@ -71,7 +69,7 @@ fn expect_short_recipes(given: [Text]) {
       target = model.cancel(first + second)
       found = recipes.recipe_for(word(target), 2) else panic("no recipe")
       expect found.size() <= 2 and follow(given, found) == target
-      expect recipes.recipe_for(word(target), highest) == found
+      expect recipes.recipe_for(word(target), Size.largest()) == found
     }
   }
 }

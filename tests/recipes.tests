@@ -121,5 +121,7 @@ test "a recipe doesn't depend on the limit, or on what was asked before" (seed: 
     expect recipes.recipe_for(target, found.size() - 1) fails RecipeTooLong { .. }
   }
 
-  for max_size in [found.size(), 1 << 56] { expect recipes.recipe_for(target, max_size) == found }
+  for max_size in [found.size(), Size.largest()] {
+    expect recipes.recipe_for(target, max_size) == found
+  }
 }

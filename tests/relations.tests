@@ -78,7 +78,7 @@ test "the rank is the model's, and there's a relation just if it's short of the 
   } else {
     expect has_right_relation(given)
     size = recipes.relation()?.size() else panic("no relation")
-    expect recipes.relation(size) == recipes.relation(1 << 56)
+    expect recipes.relation(size) == recipes.relation(Size.largest())
     expect recipes.relation(size - 1) fails RecipeTooLong { .. }
   }
 }
