@@ -3,7 +3,8 @@
 
 import freegroup { Subgroup, Word }
 import random
-import ./support/timing { random_word, size, symbol, time_case }
+import ./support/timing { size, time_case }
+import ./support/words { random_word, symbol }
 
 fn cancels_and_substitutes() -> Bool {
   var rng = random.new(1)

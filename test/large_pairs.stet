@@ -3,15 +3,12 @@
 
 import freegroup { Recipes, Word }
 import random
-import ./support/timing { gives, random_word, size, symbol, time_case }
+import ./support/checks { gives }
+import ./support/timing { size, time_case }
+import ./support/words { random_word, scrambled_pair, symbol }
 
 fn finds_scrambled_pair() -> Bool {
-  var u = symbol(0), v = symbol(1)
-  for _ in 0..25 {
-    // allow(repeated-copy): The old u is kept, as v.
-    (u, v) = (u.times(v), u)
-  }
-
+  (u, v) = scrambled_pair<Int>(0, 1, 25)
   (recipes, expected) = (Recipes.of([u, v]), symbol(0).times(symbol(1)))
   recipes.recipe_for(u.times(v)) == expected
     and recipes.recipe_for(u.times(v), Size.largest()) == expected

@@ -3,7 +3,9 @@
 
 import freegroup { Recipes, Word }
 import random
-import ./support/timing { gives, random_word, size, symbol, time_case }
+import ./support/checks { gives }
+import ./support/timing { size, time_case }
+import ./support/words { doublings_of, random_word, symbol }
 
 fn finds_recipe(recipes: Recipes<Int>, given: [Word<Int>], target: Word<Int>) -> Bool {
   recipe = recipes.recipe_for(target) else return false
@@ -67,8 +69,8 @@ fn keeps_default_limit() -> Bool {
 
 // The recipe for symbol n has 2^(n + 1) - 1 moves.
 fn doubles_each_time() -> Bool {
-  doublings = List.filled_by(100, at => symbol(at + 1).times(symbol(at).power(-2)))
-  recipes = Recipes.of(doublings + [symbol(0)])
+  doublings = doublings_of(List.filled_by(101, at => Int(at)))
+  recipes = Recipes.of(doublings[1..] + doublings[..1])
   exact = (1 << 23) - 1
   recipes.recipe_for(symbol(22), exact)?.size() == exact
     and is_too_long(recipes, symbol(22), exact - 1)

@@ -2,6 +2,7 @@
 
 import freegroup { RecipeTooLong, Recipes, Word }
 import random
+import /test/support/words { scrambled_pair }
 import ./model { Letter }
 import ./notation { word }
 import ./samples { doubling_words, follow, prepare, random_product, random_words, recipe }
@@ -22,9 +23,7 @@ test "one word of a pair may cancel completely" {
 }
 
 test "two words that are scrambled together still have their products" {
-  var u = word("a"), v = word("b")
-  for _ in 0..17 { (u, v) = (u.times(v), u) }
-
+  (u, v) = scrambled_pair<Char>('a', 'b', 17)
   expect (u.size(), v.size()) == (4181, 2584)
   recipes = Recipes.of([u, v])
   (first, second) = (Word<Int>.single(0), Word<Int>.single(1))

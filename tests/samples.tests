@@ -2,6 +2,7 @@
 
 import freegroup { Recipes, Word }
 import random
+import /test/support/words { doublings_of }
 import ./model
 import ./notation { word }
 
@@ -24,16 +25,8 @@ pub fn follow(given: [Text], recipe: Word<Int>) -> Text {
   model.cancel(letters)
 }
 
-// The words x0, x1 x0⁻¹ x0⁻¹ and so on, in which each symbol's recipe is twice as long as the last.
-pub fn doubling_words() -> List<Word<Text>> {
-  var given: List<Word<Text>> = [Word<Text>.single("x0")]
-  for number in 1..=100 {
-    undone = Word<Text>.single("x{number - 1}").inverse()
-    given.push(Word<Text>.single("x{number}").times(undone).times(undone))
-  }
-
-  given
-}
+// Words over the symbols x0 to x100, of which the last has an astronomical recipe.
+pub fn doubling_words() -> List<Word<Text>> { doublings_of(List.filled_by(101, at => "x{at}")) }
 
 // Up to ten words of up to 20 moves, over two or three symbols.
 pub fn random_words(edit rng: random.Rng) -> List<Text> {
