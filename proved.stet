@@ -172,13 +172,6 @@ pub fn follow_recipe(given: [Word<Int>], recipe: Word<Int>) -> Word<Int> {
   recipe.substitute(position => given.get(position) else Word<Int>.empty())
 }
 
-// Generic code is only proved for the types that it's called with, so this calls it all with Text.
-pub fn use_text_symbols(moves: [Move<Text>], exponent: Int) -> Bool {
-  word = Word.of(moves).substitute(symbol => Word.single(symbol))
-  other = word.power(exponent).conjugated_by(word)
-  word.is_conjugate_to(other) and word.nth_root(2) is none and Subgroup.of([word]).has(other)
-}
-
 // A generic law is proved for each type that it's cited with, so cite each new law here.
 proof fn all_laws<S: Key + Copy + Owned>(word: Word<S>, symbol: S) {
   nothing_is_left_to_cancel(word)

@@ -60,6 +60,12 @@ test "a recipe of two moves needs no working, however long that would be" {
   expect recipes.recipe_for(target, Size.largest()) == expected
 }
 
+test "a pair from the middle of the doubling words is within a limit of 2" {
+  given = doubling_words()
+  expect Recipes.of(given).recipe_for(given[15].times(given[14]), 2)
+    == Word<Int>.of([:forward(15), :forward(14)])
+}
+
 fn expect_short_recipes(given: [Text]) {
   recipes = prepare(given)
   factors = given + given.map(letters => model.undo(letters))

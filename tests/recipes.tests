@@ -68,10 +68,9 @@ test "an astronomical recipe is too long, and doesn't spoil the others" {
   expect recipes.recipe_for(given[100]) == Word<Int>.single(100)
 }
 
+// It takes three words, since a product of two is found without any pieces.
 test "long pieces may cancel to a recipe that's within a low limit" {
   given = doubling_words()
-  expect Recipes.of(given).recipe_for(given[15].times(given[14]), 2)
-    == Word<Int>.of([:forward(15), :forward(14)])
   expect Recipes.of(given).recipe_for(given[15].times(given[14]).times(given[13]), 3)
     == Word<Int>.of([:forward(15), :forward(14), :forward(13)])
 }

@@ -38,7 +38,6 @@ test "a word prints its moves" {
   expect "{word("")}" == "ε"
 }
 
-// Whether this should change is an open question in NOTES.md.
 test "a symbol prints as it is, so different words can print alike" {
   expect "{Word.single(word("ab")).inverse()}" == "a b⁻¹"
   expect "{Word.single(word("aB"))}" == "a b⁻¹"
