@@ -190,7 +190,7 @@ proof fn all_laws<S: Key + Copy + Owned>(word: Word<S>, symbol: S) {
   two_words_take_two_moves([word], word, word, 2)
 }
 
-// These are the samples that test/symbols.stet has too.
+// These are the samples that test/symbols.stet uses too.
 pub type Turn = wait | twist(Int)
 pub data Post { name: Text, height: Int }
 

@@ -7,13 +7,22 @@ set -eu
 # The usual cache keeps proofs through edits, and so can hide one that a user's machine would miss.
 export STET_CACHE="$scratch/cache"
 
-# Not every symbol can be printed.
-calls=$(printf '%s\n' "$symbols" | sed '/"{word}"/d; s/ + Shown//; /^fn main/,$d')'
+# Takes a program's name, the declaration of its type Symbol, the body of its main and what it has
+# to print.
+release_kind() {
+  add_every_call "$1"
+  release_and_run "$1" "must not panic
+must terminate
 
-type Name = Text where 1 <= it.size <= 6'
+import local/freegroup { Word }
+import ./support/every_call { Wrong, try_symbols }
 
-# Stet saves a proof that took a long search. That one would fail for some type that isn't tried.
-had_no_long_search() {
+type Name = Text where 1 <= it.size <= 6
+$2
+
+fn main() { $3 }" "$4"
+
+  # Stet saves a proof that took a long search. That one would fail for some type that isn't tried.
   if [ -d "$scratch/$1/proofs/found" ]; then
     echo "With $1, these proofs only just pass:" $(ls "$scratch/$1/proofs/found")
     exit 1
@@ -22,20 +31,13 @@ had_no_long_search() {
 
 # Takes a program's name, the declaration of its type Symbol, and two different symbols.
 try_kind() {
-  release_and_run "$1" "$calls
-$2
-
-fn main() { try_symbols<Symbol>(\"$1\", $3, $4) }" "$1"
-  had_no_long_search "$1"
+  release_kind "$1" "$2" "try_symbols<Symbol>(\"$1\", $3, $4)" "$1"
 }
 
 # With a type that has only one value, the checks are all built, but the first has to fail.
 try_lone_symbol() {
-  release_and_run "$1" "$calls
-$2
-
-fn main() { try_symbols<Symbol>(\"$1\", $3, $3) catch Wrong(e) { Console.print(e.what) } }" word
-  had_no_long_search "$1"
+  release_kind "$1" "$2" \
+    "try_symbols<Symbol>(\"$1\", $3, $3) catch Wrong(e) { Console.print(e.what) }" word
 }
 
 try_kind name 'type Symbol = Name' '"a"' '"b"'

@@ -1,6 +1,5 @@
 #!/bin/sh
-# Adds this package to other programs, and then releases and runs them. An importer's release checks
-# the generic code again, for its own symbols, so it can fail even though everything passes here.
+# Releases and runs README.md's example. support/release.sh says where other programs go.
 set -eu
 . test/support/release.sh
 
@@ -8,5 +7,3 @@ set -eu
 example=$(sed -n '/^```stet$/,/^```$/p' README.md | grep -v '^```')
 promised=$(printf '%s\n' "$example" | sed -n 's|.*Console\.print(.*)  // ||p')
 release_and_run readme "$example" "$promised"
-
-release_and_run symbols "$symbols" "$(printf '%s\n' Int Char Text variant record word)"
