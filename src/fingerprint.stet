@@ -4,7 +4,7 @@
 part proofs/fingerprint
 
 import splitmix
-import ./reduction { Move, inverted, reduced }
+import ./reduction { Move, reduced }
 import ./word { Word }
 
 // The matrix whose rows are (a, b) and (c, d). For any word, its determinant ad - bc is 1.
@@ -34,10 +34,8 @@ pub fn Fingerprint.times(self, other: Fingerprint) -> Fingerprint {
   }
 }
 
-// Returns the fingerprint of the word's inverse. With a determinant of 1, that takes no division.
-pub fn Fingerprint.inverse(self) -> Fingerprint {
-  Fingerprint { a: @d, b: 0 -% @b, c: 0 -% @c, d: @a }
-}
+// With a determinant of 1, this takes no division.
+fn Fingerprint.inverse(self) -> Fingerprint { Fingerprint { a: @d, b: 0 -% @b, c: 0 -% @c, d: @a } }
 
 // A smaller hash to look up, which can't be multiplied. It leaves out d, which would add little,
 // since ad = 1 + bc fixes d if a is odd, and usually all but its top few bits if a is even.

@@ -1,9 +1,9 @@
 // Finds the recipe of a target that's a product of two given words, without any working.
 //
-// If the target is u v, it's a start of u followed by an end of v, however much has cancelled. So
-// take any one of its moves. Either u starts with all the moves up to that one, or v ends with all
-// those from it on. Only such words are tried, and each leaves just one word that could be its
-// partner.
+// Such a target is u v⁻¹, where each of u and v is a given word or the inverse of one. It's a start
+// of u followed by an end of v⁻¹, however much has cancelled. So take any one of its moves. Either
+// u has all the moves up to that one, or v⁻¹ has all those from it on. Only such words are tried,
+// and each leaves just one word that could be its partner.
 
 part proofs/pairs
 
@@ -54,23 +54,25 @@ pub fn Pairs.recipe_for(self, target: Word<Int>) -> Word<Int>? {
 
   if target.is_empty() { return Word<Int>.empty() }
   inverse = target.inverse()
-  (starts, ends) = @candidates(target, inverse)
-  if @search(starts, target) is some(recipe) { return recipe }
+  (firsts, seconds) = @candidates(target, inverse)
 
-  // Factors are only sorted by how they start, so look for u v by way of its inverse, v⁻¹ u⁻¹.
-  if @search(ends, inverse) is some(recipe) {
+  // A search tries words in a pair's second place, which u has in the target's inverse, v u⁻¹.
+  if @search(firsts, inverse) is some(recipe) {
     proof recipe_spec.recipe_for_inverse(@shortcuts.given, recipe.moves, inverse.moves)
     proof reduction.inverted_twice(target.moves)
     return recipe.inverse()
   }
 
-  proof no_pair_is_missed(self, target.moves, starts, ends)
+  if @search(seconds, target) is some(recipe) { return recipe }
+
+  proof no_pair_is_missed(self, target.moves, firsts, seconds)
   proof products_of_two_are_pairs(self, target)
   none
 }
 
-// The words that start like the target, and those that start like its inverse, as far as one move
-// that both reach. Always narrowing the larger span finds the move that leaves about the fewest.
+// The words that could be u, which start like the target, and those that could be v, which start
+// like its inverse, as far as one move that both reach. Always narrowing the larger span finds the
+// move that leaves about the fewest.
 fn Pairs.candidates(self, target: Word<Int>, inverse: Word<Int>) -> (Span, Span) {
   proved require target.moves.size > 0 and inverse.moves.size == target.moves.size
   claim never panics
@@ -78,23 +80,23 @@ fn Pairs.candidates(self, target: Word<Int>, inverse: Word<Int>) -> (Span, Span)
   claim @factors.is_span_of(result.0, target.moves) and @factors.is_span_of(result.1, inverse.moves)
   claim result.0.depth + result.1.depth == target.moves.size + 1
 
-  var starts = @factors.narrowed(@factors.all(), target)
-  var ends = @factors.narrowed(@factors.all(), inverse)
-  while starts.depth + ends.depth <= target.size() {
-    invariant starts.depth >= 1 and ends.depth >= 1
-    decreases target.moves.size + 1 - starts.depth - ends.depth
+  var firsts = @factors.narrowed(@factors.all(), target)
+  var seconds = @factors.narrowed(@factors.all(), inverse)
+  while firsts.depth + seconds.depth <= target.size() {
+    invariant firsts.depth >= 1 and seconds.depth >= 1
+    decreases target.moves.size + 1 - firsts.depth - seconds.depth
 
-    if starts.size() >= ends.size() {
-      starts = @factors.narrowed(starts, target)
+    if firsts.size() >= seconds.size() {
+      firsts = @factors.narrowed(firsts, target)
     } else {
-      ends = @factors.narrowed(ends, inverse)
+      seconds = @factors.narrowed(seconds, inverse)
     }
   }
 
-  (starts, ends)
+  (firsts, seconds)
 }
 
-// Looks for a pair that gives the target, and whose first word is in the span.
+// Looks for a recipe u v⁻¹ for the target, with v in the span.
 fn Pairs.search(self, span: Span, target: Word<Int>) -> Word<Int>? {
   proved require span.start <= span.end <= @factors.words.size
   claim never panics
@@ -112,30 +114,36 @@ fn Pairs.search(self, span: Span, target: Word<Int>) -> Word<Int>? {
     proof partner_has_digest(self, at, target.moves)
 
     // This rules out nearly every word that has no partner, without reading its moves.
-    of_partner = @fingerprints[at].inverse().times(of_target)
+    of_partner = of_target.times(@fingerprints[at])
     if not @digests.has(of_partner.digest()) { continue }
-    if @recipe_from(@factors.words[at], target) is some(recipe) { return recipe }
+    if @recipe_with(@factors.words[at], target) is some(recipe) { return recipe }
   }
 
   none
 }
 
-// Returns the target's recipe as this word and then a second, if the second has a shortcut.
-fn Pairs.recipe_from(self, first: Word<Int>, target: Word<Int>) -> Word<Int>? {
+// Returns the recipe u v⁻¹ for the target, if there's a u for this v.
+fn Pairs.recipe_with(self, v: Word<Int>, target: Word<Int>) -> Word<Int>? {
   claim never panics
   claim terminates
   claim if result is some(recipe) {
     is_recipe(@shortcuts.given, recipe.moves, target.moves) and recipe.moves.size <= 2
   } else {
-    every word: Word<Int> { not @are_partners(first, word, target.moves) }
+    every u: Word<Int> { not @are_partners(u, v, target.moves) }
   }
 
-  second = first.inverse().times(target)
-  (head, tail) = (try @shortcuts.recipe_for(first), try @shortcuts.recipe_for(second))
+  // This only has to cancel v's moves. Finding v from u would push all the target's, and is slower.
+  u = target.times(v)
+  (for_u, for_v) = (try @shortcuts.recipe_for(u), try @shortcuts.recipe_for(v))
+  proof recipe_spec.recipe_for_inverse(@shortcuts.given, for_v.moves, v.moves)
   proof recipe_spec.recipe_for_product(
-    @shortcuts.given, head.moves, first.moves, tail.moves, second.moves,
+    @shortcuts.given,
+    for_u.moves,
+    u.moves,
+    inverted(for_v.moves),
+    inverted(v.moves),
   )
-  proof partner_is_forced(first.moves, second.moves, target.moves)
-  proof product_keeps_ends(head.moves, tail.moves)
-  head.times(tail)
+  proof partner_is_forced(u.moves, v.moves, target.moves)
+  proof product_keeps_ends(for_u.moves, inverted(for_v.moves))
+  for_u.times(for_v.inverse())
 }

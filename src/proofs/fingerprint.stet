@@ -1,4 +1,4 @@
-// Why fingerprints multiply and invert as their words do.
+// Why the fingerprint of a product is the product of the fingerprints.
 
 part of fingerprint
 
@@ -14,28 +14,6 @@ pub proof fn fingerprints_multiply(a: [Move<Int>], b: [Move<Int>]) {
 
   cancelling_is_ignored(a + b)
   joining_multiplies(a, b)
-}
-
-pub proof fn fingerprints_invert(moves: [Move<Int>]) {
-  claim fingerprint_of(inverted(moves)) == fingerprint_of(moves).inverse()
-
-  last = moves.last() else return
-  start = moves[..moves.size - 1]
-  fingerprints_invert(start)
-  joining_multiplies([last.opposite()], inverted(start))
-  last_move_is_undone_first(fingerprint_of(start), last)
-}
-
-proof fn last_move_is_undone_first(x: Fingerprint, move: Move<Int>) {
-  claim x.then(move).inverse() == fingerprint_of([move.opposite()]).times(x.inverse())
-
-  prove fingerprint_of([move.opposite()]) == of_move(move).inverse()
-
-  inverse_swaps(x, of_move(move))
-}
-
-proof fn inverse_swaps(x: Fingerprint, y: Fingerprint) {
-  claim x.times(y).inverse() == y.inverse().times(x.inverse())
 }
 
 proof fn grouping_is_ignored(x: Fingerprint, y: Fingerprint, z: Fingerprint) {

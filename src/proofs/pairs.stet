@@ -25,40 +25,31 @@ proof fn distinct_words_are_enough(shortcuts: Shortcuts, sorted: Factors) {
   }
 }
 
-// The moves are those of a factor that has a shortcut.
-spec fn Pairs.can_name(self, moves: [Move<Int>]) -> Bool {
-  opaque
-
-  any word in @factors.words { word.moves == moves and @shortcuts.covers(word) }
-}
-
-spec fn Pairs.can_pair(self, moves: [Move<Int>]) -> Bool {
-  @can_name(moves) and @can_name(inverted(moves))
-}
-
-spec fn Pairs.has_pair(self, target: [Move<Int>]) -> Bool {
-  opaque
-
-  any u in @factors.words {
-    any v in @factors.words {
-      @can_pair(u.moves) and @can_pair(v.moves) and reduced(u.moves + v.moves) == target
-    }
-  }
-}
-
 proof fn image_is_indexed(index: Pairs, move: Move<Int>) {
   spec given = index.shortcuts.given
 
   require 0 <= move.symbol() < given.size
 
   spec moves = image(given, move)
-  claim is_reduced(moves)
-  claim moves.size == 0 or (index.factors.has(moves) and index.can_pair(moves))
+  claim is_reduced(moves) and (moves.size == 0 or index.factors.has(moves))
   claim every word: Word<Int> {
     if word.moves == moves { index.shortcuts.covers(word) }
   }
 
   reduction.inverted_twice(given[move.symbol()].moves)
+}
+
+// The target is u v⁻¹, for two factors that the shortcuts can name.
+spec fn Pairs.has_pair(self, target: [Move<Int>]) -> Bool {
+  opaque
+
+  any u in @factors.words {
+    any v in @factors.words {
+      @shortcuts.covers(u)
+        and @shortcuts.covers(v)
+        and reduced(u.moves + inverted(v.moves)) == target
+    }
+  }
 }
 
 proof fn products_of_two_are_pairs(index: Pairs, target: Word<Int>) {
@@ -69,15 +60,20 @@ proof fn products_of_two_are_pairs(index: Pairs, target: Word<Int>) {
   prove every recipe: Recipe {
     if recipe.moves.size == 2 and is_recipe(given, recipe.moves, target.moves) { is_found }
   } by {
-    (u, v) = (image(given, recipe.moves[0]), image(given, recipe.moves[1]))
-    image_is_indexed(index, recipe.moves[0])
-    image_is_indexed(index, recipe.moves[1])
-    prove reduced(u + v) == target.moves by { recipe_spec.substituted_pair(given, recipe.moves) }
+    (first, second) = (recipe.moves[0], recipe.moves[1])
+    (u, v) = (image(given, first), image(given, second.inverse()))
+    image_is_indexed(index, first)
+    image_is_indexed(index, second)
+    image_is_indexed(index, second.inverse())
+
+    prove reduced(u + inverted(v)) == target.moves by {
+      recipe_spec.substituted_pair(given, recipe.moves)
+    }
 
     // If either word is empty, the target is the other one.
     prove u.size > 0 and v.size > 0 by {
       reduction.reduced_stays(u)
-      reduction.reduced_stays(v)
+      reduction.reduced_stays(inverted(v))
     }
   }
 }
@@ -85,49 +81,46 @@ proof fn products_of_two_are_pairs(index: Pairs, target: Word<Int>) {
 spec fn Pairs.are_partners(self, u: Word<Int>, v: Word<Int>, target: [Move<Int>]) -> Bool {
   opaque
 
-  @shortcuts.covers(u) and @shortcuts.covers(v) and reduced(inverted(u.moves) + target) == v.moves
+  @shortcuts.covers(u) and @shortcuts.covers(v) and reduced(target + v.moves) == u.moves
 }
 
 spec fn Pairs.has_partner(self, at: Int, target: [Move<Int>]) -> Bool {
   opaque
 
-  @factors.words.get(at) is some(u) and any v in @factors.words { @are_partners(u, v, target) }
+  @factors.words.get(at) is some(v) and any u in @factors.words { @are_partners(u, v, target) }
 }
 
 proof fn partner_has_digest(index: Pairs, at: Int, target: [Move<Int>]) {
   require 0 <= at < index.factors.words.size
 
-  spec of_partner = index.fingerprints[at].inverse().times(fingerprint_of(target))
+  spec of_partner = fingerprint_of(target).times(index.fingerprints[at])
   claim if index.has_partner(at, target) { index.digests.has(of_partner.digest()) }
 
-  u = index.factors.words[at].moves
-  prove fingerprint_of(reduced(inverted(u) + target)) == of_partner by {
-    fingerprint.fingerprints_invert(u)
-    fingerprint.fingerprints_multiply(inverted(u), target)
-  }
+  fingerprint.fingerprints_multiply(target, index.factors.words[at].moves)
 }
 
-// A target t is u v exactly when u⁻¹ t is v.
+// A target t is u v⁻¹ exactly when t v is u.
 proof fn partner_is_forced(u: [Move<Int>], v: [Move<Int>], target: [Move<Int>]) {
-  require is_reduced(v), is_reduced(target)
-  claim (reduced(u + v) == target) == (reduced(inverted(u) + target) == v)
+  require is_reduced(u), is_reduced(target)
+  claim (reduced(u + inverted(v)) == target) == (reduced(target + v) == u)
 
-  if reduced(u + v) == target {
-    reduction.reduced_join(inverted(u), u + v)
-    reduction.detour_cancels([], u, v)
-    reduction.reduced_stays(v)
-  } else {
-    reduction.reduced_join(u, inverted(u) + target)
-    reduction.detour_cancels([], u, target)
+  if reduced(target + v) == u {
+    reduction.reduced_join(target + v, inverted(v))
+    reduction.detour_cancels(target, v, [])
     reduction.reduced_stays(target)
+  } else {
+    reduction.reduced_join(u + inverted(v), v)
+    reduction.detour_cancels(u, v, [])
+    reduction.reduced_stays(u)
   }
 }
 
 proof fn inverse_swaps(u: [Move<Int>], v: [Move<Int>]) {
-  claim inverted(reduced(u + v)) == reduced(inverted(v) + inverted(u))
+  claim inverted(reduced(u + inverted(v))) == reduced(v + inverted(u))
 
-  reduction.inverse_of_reduced(u + v)
-  reduction.inverted_join(u, v)
+  reduction.inverse_of_reduced(u + inverted(v))
+  reduction.inverted_join(u, inverted(v))
+  reduction.inverted_twice(v)
 }
 
 // How many moves each word loses where they meet.
@@ -158,52 +151,42 @@ proof fn product_keeps_ends(a: [Move<Int>], b: [Move<Int>]) {
 }
 
 proof fn one_word_reaches(u: [Move<Int>], v: [Move<Int>], depth: Size, other_depth: Size) {
-  spec target = reduced(u + v)
+  spec target = reduced(u + inverted(v))
 
   require is_reduced(u), is_reduced(v), depth + other_depth == target.size + 1
 
-  claim start_alike(u, target, depth) or start_alike(inverted(v), inverted(target), other_depth)
+  claim start_alike(u, target, depth) or start_alike(v, inverted(target), other_depth)
 
-  count = lost(u, v)
-  (head, tail) = (u[..u.size - count], v[count..])
-  product_keeps_ends(u, v)
-  if depth > head.size { prove inverted(tail) == inverted(v)[..v.size - count] }
+  count = lost(u, inverted(v))
+  (head, tail) = (u[..u.size - count], inverted(v)[count..])
+  product_keeps_ends(u, inverted(v))
+  if depth > head.size { prove inverted(tail) == v[..v.size - count] }
 }
 
-// The span has the factors that start like the target, and none of them has a partner.
-spec fn Pairs.has_no_pair_in(self, span: Span, target: [Move<Int>]) -> Bool {
-  @factors.is_span_of(span, target)
-    and every at in span.start..span.end { not @has_partner(at, target) }
-}
+proof fn no_pair_is_missed(index: Pairs, target: [Move<Int>], firsts: Span, seconds: Span) {
+  spec inverse = inverted(target)
 
-proof fn pair_starts_elsewhere(index: Pairs, span: Span, u: [Move<Int>], v: [Move<Int>]) {
-  spec target = reduced(u + v)
+  require index.factors.is_span_of(firsts, target), index.factors.is_span_of(seconds, inverse)
+  require firsts.depth + seconds.depth == target.size + 1
+  require every at in firsts.start..firsts.end { not index.has_partner(at, inverse) }
+  require every at in seconds.start..seconds.end { not index.has_partner(at, target) }
 
-  require index.can_name(u), index.can_name(v), index.has_no_pair_in(span, target)
-
-  claim not start_alike(u, target, span.depth)
-
-  partner_is_forced(u, v, target)
-  prove every at, word in index.factors.words {
-    if word.moves == u { index.has_partner(at, target) }
-  }
-}
-
-proof fn no_pair_is_missed(index: Pairs, target: [Move<Int>], starts: Span, ends: Span) {
-  require index.has_no_pair_in(starts, target), index.has_no_pair_in(ends, inverted(target))
-  require starts.depth + ends.depth == target.size + 1
   claim not index.has_pair(target)
 
-  prove every u in index.factors.words {
-    every v in index.factors.words {
-      if index.can_pair(u.moves) and index.can_pair(v.moves) {
-        reduced(u.moves + v.moves) != target
+  prove every i, u in index.factors.words {
+    every j, v in index.factors.words {
+      if index.shortcuts.covers(u) and index.shortcuts.covers(v) {
+        reduced(u.moves + inverted(v.moves)) != target
       }
     }
   } by {
-    pair_starts_elsewhere(index, starts, u.moves, v.moves)
-    inverse_swaps(u.moves, v.moves)
-    pair_starts_elsewhere(index, ends, inverted(v.moves), inverted(u.moves))
-    one_word_reaches(u.moves, v.moves, starts.depth, ends.depth)
+    prove index.has_partner(i, inverse) by {
+      inverse_swaps(u.moves, v.moves)
+      partner_is_forced(v.moves, u.moves, inverse)
+    }
+
+    prove index.has_partner(j, target) by { partner_is_forced(u.moves, v.moves, target) }
+
+    one_word_reaches(u.moves, v.moves, firsts.depth, seconds.depth)
   }
 }
