@@ -49,7 +49,8 @@ pub fn Pairs.recipe_for(self, target: Word<Int>) -> Word<Int>? {
   claim if result is some(recipe) {
     is_recipe(@shortcuts.given, recipe.moves, target.moves) and recipe.moves.size <= 2
   } else {
-    @shortcuts.covers(target) or not is_product_of_two(@shortcuts.given, target.moves)
+    not @has_pair(target.moves)
+      and (@shortcuts.covers(target) or not is_product_of_two(@shortcuts.given, target.moves))
   }
 
   if target.is_empty() { return Word<Int>.empty() }
