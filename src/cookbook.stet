@@ -50,7 +50,6 @@ pub fn Cookbook.recipe_for(self, target: Word<Int>, max_size: Size) -> Word<Int>
     succeeds and result is some(found) and found.moves.size <= 2
   }
 
-  proof recipe_spec.products_of_two_have_recipes(@given, target.moves)
   if @pairs.shortcuts.recipe_for(target) is some(recipe) { return within_limit(recipe, max_size) }
 
   // The pieces are looked up now, so that no pair is searched for if the target can't be built.

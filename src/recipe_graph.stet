@@ -49,7 +49,6 @@ pub fn RecipeGraph.of(kept: Petals) -> RecipeGraph {
   proof atlas_is_complete(Reading { atlas: map, is_exact: false }, folded, kept.given)
   proof loops_are_relations(folded, kept.given)
   proof no_relation_is_missed(map, folded, kept)
-  prove if loops.size > 0 { has_relation(kept.given) } by { prove relates(kept.given, loops[0]) }
 
   RecipeGraph {
     atlas: map,

@@ -20,6 +20,7 @@ proof fn distinct_words_are_enough(shortcuts: Shortcuts, sorted: Factors) {
 
   claim are_indexed(shortcuts, sorted)
 
+  // If a word repeats another's inverse, its own inverse is that other word.
   prove every word in shortcuts.given { inverted(inverted(word.moves)) == word.moves } by {
     reduction.inverted_twice(word.moves)
   }

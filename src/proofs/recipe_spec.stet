@@ -135,10 +135,6 @@ pub proof fn undoing_target_leaves_nothing(
   reduction.inverted_cancels(given[position].moves)
 }
 
-pub proof fn products_of_two_have_recipes(given: [Word<Int>], target: [Move<Int>]) {
-  claim if is_product_of_two(given, target) { has_recipe(given, target) }
-}
-
 // A recipe is just another way to write a product.
 pub proof fn recipes_are_products<S: Key + Copy + Owned>(given: [Word<S>], target: [Move<S>]) {
   require given.size <= list_limit
