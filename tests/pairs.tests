@@ -2,7 +2,7 @@
 
 import freegroup { RecipeTooLong, Recipes, Word }
 import random
-import /test/support/words { scrambled_pair }
+import ../test/support/words { scrambled_pair }
 import ./model { Letter }
 import ./notation { word }
 import ./samples { doubling_words, follow, prepare, random_product, random_words, recipe }

@@ -2,7 +2,7 @@
 
 import freegroup { Recipes, Word }
 import random
-import /test/support/words { doublings_of }
+import ../test/support/words { doublings_of }
 import ./model
 import ./notation { word }
 
